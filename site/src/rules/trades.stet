@@ -3,5 +3,10 @@ import json { Json }
 import ./food { Reward }
 import ./looks { Look }
 
-pub data Trade { trinket: Size, look: Look, reward: Reward }
+// Either she took the first offer, or she held out, and then was or wasn't offered more.
+pub type Haggle = first_offer | raised | stood_firm
+
+pub data Trade { trinket: Size, look: Look, reward: Reward, haggle: Haggle = :first_offer }
+
+pub Haggle is Json
 pub Trade is Json

@@ -1,0 +1,42 @@
+// How the magpie chooses what to fetch. She's given her past trades and what she can see, and so
+// knows nothing of owners, the mosaic or the pantry.
+import ./looks { Look }
+import ./tastes { Tastes, Worth }
+import ./trades { Trade }
+
+// The cost of flying somewhere and back, in crumbs.
+pub type Effort = u16
+
+pub data Sighting { trinket: Size, look: Look, effort: Effort }
+pub data Errand { key trinket: Size, expected: Worth, effort: Effort }
+
+pub fn Errand.gain(self) -> Int { @expected - Int(@effort) }
+
+pub fn weigh(beliefs: Tastes, sighting: Sighting) -> Errand {
+  expected = beliefs.expected(sighting.look)
+  Errand { trinket: sighting.trinket, expected, effort: sighting.effort }
+}
+
+// A tie goes to the earlier sighting.
+pub fn choose(history: [Trade], sightings: [Sighting]) -> Errand? {
+  claim (result is none) == sightings.is_empty()
+  claim if result is some(chosen) {
+    any seen in sightings { chosen == weigh(Tastes(history), seen) }
+  }
+
+  // Nothing that she can see promises more, once the flight is paid for.
+  claim if result is some(chosen) {
+    every seen in sightings {
+      Tastes(history).expected(seen.look) - seen.effort <= chosen.expected - chosen.effort
+    }
+  }
+
+  beliefs = Tastes(history)
+  sightings.map(seen => weigh(beliefs, seen)).max_by(errand => errand.gain())
+}
+
+// Lists every errand, starting with the one that she would choose.
+pub fn rank(history: [Trade], sightings: [Sighting]) -> List<Errand> {
+  beliefs = Tastes(history)
+  sightings.map(seen => weigh(beliefs, seen)).sorted_by(errand => -errand.gain())
+}
