@@ -30,7 +30,9 @@ pub table Kind | noun: Str      | shape: Shape | shine: Shine | owner: Neighbor?
 // A trinket is known by its position in the game's list. `site` is where its own spot is.
 pub data Trinket { kind: Kind, color: Color, site: Site }
 
-pub type Place = home | beak | shelf | nest(since_day: Int) | mosaic(slot: Size)
+// A trinket is with the magpie from when she picks it up until she trades it or takes it to her
+// nest.
+pub type Place = home | magpie | shelf | nest(since_day: Int) | mosaic(slot: Size)
 
 pub Kind is Json
 pub Trinket is Json
@@ -41,3 +43,5 @@ pub fn Trinket.look(self) -> Look {
 }
 
 pub fn Trinket.title(self) -> Text { "{@color.name} {@kind.noun}" }
+
+pub fn Place.is_yours(self) -> Bool { self is :shelf | :mosaic(_) }

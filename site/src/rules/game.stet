@@ -1,0 +1,219 @@
+// One summer with the magpie: whose turn it is, and what each move does.
+import json { Json }
+import ./errands { Errand, Sighting }
+import ./food { Food, Reward, saucer_limit }
+import ./goods { Goods }
+import ./haggling
+import ./lane { nest_effort }
+import ./mosaic { Pattern }
+import ./scatter { scatter }
+import ./tastes { Tastes }
+
+pub const errands_per_day = 3
+
+const first_pantry = Food { peanuts: 6, cheese: 1 }
+const daily_ration = Food { peanuts: 3 }
+
+pub type Stage =
+  | flying_out(trinket: Size)
+  | flying_back(trinket: Size)
+  | bargaining(trinket: Size, refused: Reward?)
+  | traded(trinket: Size)
+  | flown_off(trinket: Size)
+  | night
+
+// The first two moves are the magpie's, and the rest are yours.
+pub type Move =
+  | pick_up
+  | land
+  | offer(Food)
+  | wave_off
+  | carry_on
+  | sleep
+  | set_piece(trinket: Size)
+  | give_back(trinket: Size)
+
+pub type Game {
+  pub readonly pattern: Pattern,
+  pub readonly goods: Goods,
+  pub readonly stage: Stage,
+  pub readonly day: Int = 1,
+  pub readonly errands_today: Int = 1,
+}
+  // The magpie has the one trinket that she's bringing or selling, and otherwise has none.
+  claim every id in 0..@goods.places.size {
+    (@goods.places[id] == :magpie) == (@stage.held() == id)
+  }
+  claim if @stage.subject() is some(id) { id < @goods.places.size }
+  // She never goes after anything that's yours.
+  claim if @stage is :flying_out(id) { not @goods.places[id].is_yours() }
+
+pub Stage is Json
+pub Game is Json
+
+// The trinket that this stage is about.
+pub fn Stage.subject(self) -> Size? {
+  match self {
+    :flying_out(id) | :flying_back(id) | :bargaining(id, _) | :traded(id) | :flown_off(id) => id
+    :night => none
+  }
+}
+
+pub fn Stage.held(self) -> Size? {
+  if self is :flying_back(id) | :bargaining(id, _) { id } else { none }
+}
+
+pub fn Game.new(pattern: Pattern, seed: Int) -> Game {
+  var start = Goods(scatter(pattern, seed))
+  if start.trinkets.is_empty() { panic("every lane starts with a blue tile") }
+  start.stock(first_pantry)
+  start.move(0, :magpie)
+  Game { pattern, goods: start, stage: :bargaining(0, none) }
+}
+
+pub fn Game.allows(self, move: Move) -> Bool {
+  match move {
+    :pick_up => @stage is :flying_out(_)
+    :land => @stage is :flying_back(_)
+    :offer(payment) => @stage is :bargaining(_, _) and @can_serve(payment)
+    :wave_off => @stage is :bargaining(_, _)
+    :carry_on => @stage is :traded(_) | :flown_off(_)
+    :sleep => @stage == :night
+    :set_piece(id) => @is_on_shelf(id) and @free_slot(id) is not none
+    :give_back(id) => @is_on_shelf(id) and @goods.trinkets[id].kind.owner is not none
+  }
+}
+
+// A move that isn't allowed changes nothing, so a second click or a second tab can do no harm.
+pub fn Game.play(edit self, move: Move) {
+  claim if not (old self).allows(move) { identical(self, old self) }
+
+  // No trinket is ever made, lost or turned into another.
+  claim @goods.trinkets == old @goods.trinkets
+
+  // Only an offer can teach her anything.
+  claim if move is not :offer(_) { @goods.trades == old @goods.trades }
+
+  // An offer moves both the trinket and the food, or it moves neither.
+  claim if move is :offer(payment) and old @stage is :bargaining(id, _) {
+    if @stage == :traded(id) {
+      @goods.places[id] == :shelf
+        and @goods.pantry.peanuts == old @goods.pantry.peanuts - payment.peanuts
+        and @goods.pantry.cheese == old @goods.pantry.cheese - payment.cheese
+        and @goods.trades.size == old @goods.trades.size + 1
+        and @goods.trades.last()?.reward == payment.value()
+    } else {
+      not @goods.places[id].is_yours()
+        and @goods.pantry == old @goods.pantry
+        and @goods.trades == old @goods.trades
+    }
+  }
+
+  // An offer that meets her price always makes a trade.
+  claim if move is :offer(payment) and old @stage is :bargaining(id, _) {
+    if (old self).allows(move) and payment.value() >= (old self).asking_price(id) {
+      @stage == :traded(id)
+    }
+  }
+
+  if not @allows(move) { return }
+  match (move, @stage) {
+    (:pick_up, :flying_out(id)) => @pick_up(id)
+    (:land, :flying_back(id)) => @stage = :bargaining(id, none)
+    (:offer(payment), :bargaining(id, refused)) => @offer(id, payment, refused)
+    (:wave_off, :bargaining(id, _)) => @fly_off(id)
+    (:carry_on, _) => @carry_on()
+    (:sleep, _) => @sleep()
+    (:set_piece(id), _) => if @free_slot(id) is some(slot) { @goods.move(id, :mosaic(slot)) }
+    (:give_back(id), _) => @goods.move(id, :home)
+    else => panic("a move was allowed out of turn")
+  }
+}
+
+pub fn Game.can_serve(self, payment: Food) -> Bool {
+  @goods.pantry.covers(payment) and 1 <= payment.value() <= saucer_limit
+}
+
+pub fn Game.asking_price(self, id: Size) -> Reward {
+  expected = Tastes(@goods.trades).expected(@goods.trinkets[id].look())
+  haggling.asking_price(expected, haggling.nerve(@goods.trades))
+}
+
+// The first empty slot of the mosaic that this trinket would fit.
+pub fn Game.free_slot(self, id: Size) -> Size? {
+  for index, slot in @pattern.slots() {
+    if slot.takes(@goods.trinkets[id]) and not @goods.places.has(:mosaic(index)) { return index }
+  }
+
+  none
+}
+
+// What she could fetch on her next errand. Anything that she takes to her nest stays there until
+// the following day.
+pub fn Game.sightings(self) -> List<Sighting> {
+  errand_day = if @errands_today < errands_per_day { @day } else { @day + 1 }
+  var seen = List<Sighting>()
+  for id, trinket in @goods.trinkets {
+    effort = match @goods.places[id] {
+      :home => trinket.site.effort
+      :nest(since_day) if since_day < errand_day => nest_effort
+      else => continue
+    }
+
+    seen.push(Sighting { trinket: id, look: trinket.look(), effort })
+  }
+
+  seen
+}
+
+pub fn Game.next_errand(self) -> Errand? { errands.choose(@goods.trades, @sightings()) }
+
+fn Game.is_on_shelf(self, id: Size) -> Bool { @goods.places.get(id) == :shelf }
+
+fn Game.pick_up(edit self, id: Size) {
+  proved require @stage == :flying_out(id)
+
+  @goods.move(id, :magpie)
+  @stage = :flying_back(id)
+}
+
+fn Game.offer(edit self, id: Size, payment: Food, refused: Reward?) {
+  proved require @stage == :bargaining(id, refused) and @can_serve(payment)
+
+  match haggling.answer(@asking_price(id), payment.value(), refused) {
+    :accept(haggle) => {
+      @goods.exchange(id, payment, haggle)
+      @stage = :traded(id)
+    }
+    :hold_out => @stage = :bargaining(id, payment.value())
+    :fly_off => @fly_off(id)
+  }
+}
+
+fn Game.fly_off(edit self, id: Size) {
+  proved require @stage.held() == id
+
+  @goods.move(id, :nest(@day))
+  @stage = :flown_off(id)
+}
+
+fn Game.carry_on(edit self) {
+  proved require @stage.held() is none
+
+  if @errands_today < errands_per_day and @next_errand() is some(errand) {
+    @errands_today += 1
+    @stage = :flying_out(errand.trinket)
+  } else {
+    @errands_today = errands_per_day
+    @stage = :night
+  }
+}
+
+fn Game.sleep(edit self) {
+  proved require @stage == :night
+
+  @goods.stock(daily_ration)
+  @day += 1
+  @errands_today = 0
+  @carry_on()
+}

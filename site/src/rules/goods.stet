@@ -1,0 +1,63 @@
+// Where every trinket and every peanut is. Only this file can move either.
+import json { Json }
+import ./food { Food, saucer_limit }
+import ./trades { Haggle, Trade }
+import ./trinkets { Place, Trinket }
+
+pub type Goods {
+  pub readonly trinkets: List<Trinket>,
+  pub readonly places: List<Place>,
+  pub readonly pantry: Food = Food {},
+  pub readonly trades: List<Trade> = [],
+  received: Int = 0,
+}
+  // Each trinket has exactly one place.
+  claim @places.size == @trinkets.size
+  // You have nothing that you didn't trade for.
+  // allow(slow-guard): A lane has only 36 trinkets.
+  claim every id in 0..@places.size {
+    if @places[id].is_yours() {
+      any trade in @trades { trade.trinket == id }
+    }
+  }
+  // All the food that you've had is either still in the pantry or was paid in a trade.
+  claim @received == @pantry.value() + @trades.sum(trade => trade.reward)
+
+pub Goods is Json
+
+pub fn Goods.new(take scattered: List<Trinket>) -> Goods {
+  Goods { places: List.filled(scattered.size, Place.home), trinkets: scattered }
+}
+
+// The trinkets that are in this place.
+pub fn Goods.at(self, place: Place) -> List<Size> { @find(other => other == place) }
+
+pub fn Goods.find(self, is_wanted: fn(Place) -> Bool) -> List<Size> {
+  var found = List<Size>()
+  for id, place in @places {
+    if is_wanted(place) { found.push(id) }
+  }
+
+  found
+}
+
+pub fn Goods.stock(edit self, gift: Food) {
+  @pantry = @pantry.plus(gift)
+  @received += gift.value()
+}
+
+// This can't make a trinket yours. That takes an exchange.
+pub fn Goods.move(edit self, id: Size, to: Place) {
+  proved require id < @places.size and (@places[id].is_yours() or not to.is_yours())
+
+  @places[id] = to
+}
+
+pub fn Goods.exchange(edit self, id: Size, payment: Food, haggle: Haggle) {
+  proved require id < @places.size and @places[id] == :magpie
+  proved require @pantry.covers(payment) and 1 <= payment.value() <= saucer_limit
+
+  @places[id] = :shelf
+  @pantry = @pantry.minus(payment)
+  @trades.push(Trade { trinket: id, look: @trinkets[id].look(), reward: payment.value(), haggle })
+}
