@@ -6,13 +6,13 @@ import ./goods { Goods }
 import ./haggling
 import ./lane { nest_effort }
 import ./mosaic { Pattern }
+import ./neighbors { Goodwill }
 import ./scatter { scatter }
 import ./tastes { Tastes }
 
 pub const errands_per_day = 3
 
 const first_pantry = Food { peanuts: 6, cheese: 1 }
-const daily_ration = Food { peanuts: 3 }
 
 pub type Stage =
   | flying_out(trinket: Size)
@@ -39,6 +39,8 @@ pub type Game {
   pub readonly stage: Stage,
   pub readonly day: Int = 1,
   pub readonly errands_today: Int = 1,
+  pub readonly goodwill: Goodwill = Goodwill(),
+  pub readonly thefts: Int = 0,
 }
   // The magpie has the one trinket that she's bringing or selling, and otherwise has none.
   claim every id in 0..@goods.places.size {
@@ -125,7 +127,7 @@ pub fn Game.play(edit self, move: Move) {
     (:carry_on, _) => @carry_on()
     (:sleep, _) => @sleep()
     (:set_piece(id), _) => if @free_slot(id) is some(slot) { @goods.move(id, :mosaic(slot)) }
-    (:give_back(id), _) => @goods.move(id, :home)
+    (:give_back(id), _) => @give_back(id)
     else => panic("a move was allowed out of turn")
   }
 }
@@ -173,6 +175,7 @@ fn Game.is_on_shelf(self, id: Size) -> Bool { @goods.places.get(id) == :shelf }
 fn Game.pick_up(edit self, id: Size) {
   proved require @stage == :flying_out(id)
 
+  if @goods.would_be_theft(id) { @thefts += 1 }
   @goods.move(id, :magpie)
   @stage = :flying_back(id)
 }
@@ -197,6 +200,14 @@ fn Game.fly_off(edit self, id: Size) {
   @stage = :flown_off(id)
 }
 
+fn Game.give_back(edit self, id: Size) {
+  proved require @is_on_shelf(id)
+
+  @goods.move(id, :home)
+  @goods.stock(@goodwill.reward_for(id))
+  @goodwill.note_return(id)
+}
+
 fn Game.carry_on(edit self) {
   proved require @stage.held() is none
 
@@ -212,7 +223,8 @@ fn Game.carry_on(edit self) {
 fn Game.sleep(edit self) {
   proved require @stage == :night
 
-  @goods.stock(daily_ration)
+  @goodwill.pass_night(@goods)
+  @goods.stock(neighbors.morning_food(@goods))
   @day += 1
   @errands_today = 0
   @carry_on()

@@ -48,3 +48,39 @@ test "a piece goes into the mosaic only once it's yours" {
   expect after([:set_piece(0)]).goods.places[0] == :magpie
   expect after([one_peanut, :set_piece(0), :set_piece(0)]).goods.places[0] == :mosaic(0)
 }
+
+// Nine peanuts' worth for the blue tile sends her after whatever is most like it. That's soon
+// something of a neighbor's.
+fn first_stolen() -> (Game, Size) {
+  var game = after([:offer(first_pantry)])
+  loop {
+    for move in [Move.carry_on, :sleep, :pick_up, :land] { game.play(move) }
+    id = game.stage.held() else panic("she should be on the sill")
+    if game.thefts == 1 { return (game, id) }
+    game.play(:wave_off)
+  }
+}
+
+test "a neighbor who goes to bed missing something loses a heart, and brings no peanut" {
+  var (game, id) = first_stolen()
+  owner = game.goods.trinkets[id].kind.owner else panic("it was stolen")
+  expect neighbors.missed_by(game.goods, owner) == [id]
+
+  game.play(:wave_off)
+  game.stage = :night
+  peanuts = game.goods.pantry.peanuts
+  game.play(:sleep)
+  expect game.goods.pantry.peanuts == peanuts + 5
+  for neighbor in lane.Neighbor.all {
+    expect game.goodwill.hearts(neighbor) == if neighbor == owner { 2 } else { 3 }
+  }
+}
+
+test "giving something back fills its gap, and earns cheese only the first time" {
+  var (game, id) = first_stolen()
+  game.goods.stock(Food { peanuts: 9 })
+  for move in [Move.offer(Food { peanuts: 9 }), :give_back(id), :give_back(id)] { game.play(move) }
+  expect game.goods.places[id] == :home and neighbors.worried(game.goods).is_empty()
+  expect game.goods.pantry.cheese == 1
+  expect game.goodwill.reward_for(id) == Food {}
+}

@@ -41,6 +41,11 @@ pub fn Goods.find(self, is_wanted: fn(Place) -> Bool) -> List<Size> {
   found
 }
 
+// Fetching something again from the nest doesn't count as a second theft.
+pub fn Goods.would_be_theft(self, id: Size) -> Bool {
+  @places[id] == :home and @trinkets[id].kind.owner is not none
+}
+
 pub fn Goods.stock(edit self, gift: Food) {
   @pantry = @pantry.plus(gift)
   @received += gift.value()

@@ -1,0 +1,45 @@
+// What the neighbors are missing, and what they think of you for it.
+import json { Json }
+import ./food { Food }
+import ./goods { Goods }
+import ./lane { Neighbor }
+
+pub const max_hearts = 3
+
+pub type Goodwill {
+  // A neighbor is listed once for each night that they went to bed missing something.
+  grievances: List<Neighbor> = [],
+  rewarded: List<Size> = [],
+}
+
+pub Goodwill is Json
+
+pub fn Goodwill.new() -> Goodwill { Goodwill {} }
+
+pub fn Goodwill.hearts(self, neighbor: Neighbor) -> Int {
+  max(0, max_hearts - @grievances.count(other => other == neighbor))
+}
+
+pub fn Goodwill.pass_night(edit self, stock: Goods) { @grievances.extend(worried(stock)) }
+
+// A thing earns a reward only the first time that it comes back, so thieving doesn't pay for long.
+pub fn Goodwill.reward_for(self, id: Size) -> Food {
+  if @rewarded.has(id) { Food {} } else { Food { cheese: 1 } }
+}
+
+pub fn Goodwill.note_return(edit self, id: Size) {
+  if not @rewarded.has(id) { @rewarded.push(id) }
+}
+
+pub fn missed_by(stock: Goods, neighbor: Neighbor) -> List<Size> {
+  stock.find(place => place != :home).filter(id => stock.trinkets[id].kind.owner == neighbor)
+}
+
+pub fn worried(stock: Goods) -> List<Neighbor> {
+  Neighbor.all.filter(neighbor => not missed_by(stock, neighbor).is_empty())
+}
+
+// You buy three peanuts a day, and each neighbor who isn't missing anything drops off another.
+pub fn morning_food(stock: Goods) -> Food {
+  Food { peanuts: 3 + Neighbor.all.size - worried(stock).size }
+}
