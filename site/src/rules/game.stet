@@ -1,5 +1,6 @@
 // One summer with the magpie: whose turn it is, and what each move does.
 import json { Json }
+import ./begging { Beggars, Softness }
 import ./errands { Errand, Sighting }
 import ./food { Food, Reward, saucer_limit }
 import ./goods { Goods }
@@ -9,6 +10,7 @@ import ./mosaic { Pattern }
 import ./neighbors { Goodwill }
 import ./scatter { scatter }
 import ./tastes { Tastes }
+import ./trades
 
 pub const errands_per_day = 3
 
@@ -20,7 +22,8 @@ pub type Stage =
   | bargaining(trinket: Size, refused: Reward?)
   | traded(trinket: Size)
   | flown_off(trinket: Size)
-  | night
+  | begging(count: Beggars)
+  | night(is_brood_hungry: Bool)
 
 // The first two moves are the magpie's, and the rest are yours.
 pub type Move =
@@ -29,6 +32,8 @@ pub type Move =
   | offer(Food)
   | wave_off
   | carry_on
+  | feed
+  | shoo
   | sleep
   | set_piece(trinket: Size)
   | give_back(trinket: Size)
@@ -41,6 +46,7 @@ pub type Game {
   pub readonly errands_today: Int = 1,
   pub readonly goodwill: Goodwill = Goodwill(),
   pub readonly thefts: Int = 0,
+  pub readonly softness: Softness = 0,
 }
   // The magpie has the one trinket that she's bringing or selling, and otherwise has none.
   claim every id in 0..@goods.places.size {
@@ -57,7 +63,7 @@ pub Game is Json
 pub fn Stage.subject(self) -> Size? {
   match self {
     :flying_out(id) | :flying_back(id) | :bargaining(id, _) | :traded(id) | :flown_off(id) => id
-    :night => none
+    :begging(_) | :night(_) => none
   }
 }
 
@@ -80,7 +86,9 @@ pub fn Game.allows(self, move: Move) -> Bool {
     :offer(payment) => @stage is :bargaining(_, _) and @can_serve(payment)
     :wave_off => @stage is :bargaining(_, _)
     :carry_on => @stage is :traded(_) | :flown_off(_)
-    :sleep => @stage == :night
+    :feed => @stage is :begging(count) and @goods.pantry.covers(begging.meal(count, @goods.pantry))
+    :shoo => @stage is :begging(_)
+    :sleep => @stage is :night(_)
     :set_piece(id) => @is_on_shelf(id) and @free_slot(id) is not none
     :give_back(id) => @is_on_shelf(id) and @goods.trinkets[id].kind.owner is not none
   }
@@ -125,7 +133,9 @@ pub fn Game.play(edit self, move: Move) {
     (:offer(payment), :bargaining(id, refused)) => @offer(id, payment, refused)
     (:wave_off, :bargaining(id, _)) => @fly_off(id)
     (:carry_on, _) => @carry_on()
-    (:sleep, _) => @sleep()
+    (:feed, :begging(count)) => @feed(begging.meal(count, @goods.pantry))
+    (:shoo, _) => @shoo()
+    (:sleep, :night(is_brood_hungry)) => @sleep(is_brood_hungry)
     (:set_piece(id), _) => if @free_slot(id) is some(slot) { @goods.move(id, :mosaic(slot)) }
     (:give_back(id), _) => @give_back(id)
     else => panic("a move was allowed out of turn")
@@ -186,6 +196,10 @@ fn Game.offer(edit self, id: Size, payment: Food, refused: Reward?) {
   match haggling.answer(@asking_price(id), payment.value(), refused) {
     :accept(haggle) => {
       @goods.exchange(id, payment, haggle)
+      if trades.is_generous(payment.value()) {
+        @softness = begging.learn(@softness, :generous_trade)
+      }
+
       @stage = :traded(id)
     }
     :hold_out => @stage = :bargaining(id, payment.value())
@@ -216,16 +230,34 @@ fn Game.carry_on(edit self) {
     @stage = :flying_out(errand.trinket)
   } else {
     @errands_today = errands_per_day
-    @stage = :night
+    count = begging.beggars(@softness)
+    @stage = if count > 0 { :begging(count) } else { :night(is_brood_hungry: false) }
   }
 }
 
-fn Game.sleep(edit self) {
-  proved require @stage == :night
+fn Game.feed(edit self, meal: Food) {
+  proved require @stage is :begging(_) and @goods.pantry.covers(meal)
+
+  @goods.give_away(meal)
+  @softness = begging.learn(@softness, :fed)
+  @stage = :night(is_brood_hungry: false)
+}
+
+fn Game.shoo(edit self) {
+  proved require @stage is :begging(_)
+
+  @softness = begging.learn(@softness, :shooed)
+  @stage = :night(is_brood_hungry: true)
+}
+
+fn Game.sleep(edit self, is_brood_hungry: Bool) {
+  proved require @stage is :night(_)
 
   @goodwill.pass_night(@goods)
   @goods.stock(neighbors.morning_food(@goods))
   @day += 1
-  @errands_today = 0
+
+  // A hungry brood costs her the morning's errand, which she spends digging for worms.
+  @errands_today = if is_brood_hungry { 1 } else { 0 }
   @carry_on()
 }

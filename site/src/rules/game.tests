@@ -39,7 +39,7 @@ test "what you wave off goes to her nest, and is out of reach until the next day
 
 test "night falls after three errands" {
   day = [one_peanut] + next_visit + [one_peanut] + next_visit + [one_peanut, :carry_on]
-  expect after(day).stage == :night
+  expect after(day).stage == :night(false)
   morning = after(day + [Move.sleep])
   expect morning.day == 2 and morning.stage is :flying_out(_)
 }
@@ -67,7 +67,7 @@ test "a neighbor who goes to bed missing something loses a heart, and brings no 
   expect neighbors.missed_by(game.goods, owner) == [id]
 
   game.play(:wave_off)
-  game.stage = :night
+  game.stage = :night(false)
   peanuts = game.goods.pantry.peanuts
   game.play(:sleep)
   expect game.goods.pantry.peanuts == peanuts + 5
@@ -83,4 +83,28 @@ test "giving something back fills its gap, and earns cheese only the first time"
   expect game.goods.places[id] == :home and neighbors.worried(game.goods).is_empty()
   expect game.goods.pantry.cheese == 1
   expect game.goodwill.reward_for(id) == Food {}
+}
+
+fn after_a_generous_day() -> Game {
+  three_peanuts = Move.offer(Food { peanuts: 3 })
+  last_trade = [Move.offer(Food { cheese: 1 }), :carry_on]
+  after([three_peanuts] + next_visit + [three_peanuts] + next_visit + last_trade)
+}
+
+test "three generous trades bring a youngster at dusk, and feeding it takes a peanut" {
+  var game = after_a_generous_day()
+  expect game.stage == :begging(1) and not game.allows(:feed)
+
+  game.goods.stock(Food { peanuts: 2 })
+  game.play(:feed)
+  expect game.goods.pantry == Food { peanuts: 1 } and game.softness == 5
+  game.play(:sleep)
+  expect game.errands_today == 1
+}
+
+test "shooing the youngsters stops the begging, and costs the morning's errand" {
+  var game = after_a_generous_day()
+  game.play(:shoo)
+  game.play(:sleep)
+  expect game.softness == 0 and game.errands_today == 2
 }

@@ -10,6 +10,7 @@ pub type Goods {
   pub readonly pantry: Food = Food {},
   pub readonly trades: List<Trade> = [],
   received: Int = 0,
+  begged: Int = 0,
 }
   // Each trinket has exactly one place.
   claim @places.size == @trinkets.size
@@ -20,8 +21,8 @@ pub type Goods {
       any trade in @trades { trade.trinket == id }
     }
   }
-  // All the food that you've had is either still in the pantry or was paid in a trade.
-  claim @received == @pantry.value() + @trades.sum(trade => trade.reward)
+  // All the food that you've had is in the pantry, was paid in a trade or went to the youngsters.
+  claim @received == @pantry.value() + @trades.sum(trade => trade.reward) + @begged
 
 pub Goods is Json
 
@@ -49,6 +50,13 @@ pub fn Goods.would_be_theft(self, id: Size) -> Bool {
 pub fn Goods.stock(edit self, gift: Food) {
   @pantry = @pantry.plus(gift)
   @received += gift.value()
+}
+
+pub fn Goods.give_away(edit self, meal: Food) {
+  proved require @pantry.covers(meal)
+
+  @pantry = @pantry.minus(meal)
+  @begged += meal.value()
 }
 
 // This can't make a trinket yours. That takes an exchange.

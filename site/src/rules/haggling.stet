@@ -21,7 +21,7 @@ fn nerve_gained(trade: Trade) -> Int {
   match trade.haggle {
     :raised => 1
     :stood_firm => -2
-    :first_offer => if trade.is_generous() { 1 } else { 0 }
+    :first_offer => if trades.is_generous(trade.reward) { 1 } else { 0 }
   }
 }
 

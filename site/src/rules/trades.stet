@@ -11,5 +11,5 @@ pub data Trade { trinket: Size, look: Look, reward: Reward, haggle: Haggle = :fi
 pub Haggle is Json
 pub Trade is Json
 
-// A trade this good tells her that there's more where that came from.
-pub fn Trade.is_generous(self) -> Bool { @reward >= 3 }
+// A reward this good tells her that there's more where that came from.
+pub fn is_generous(reward: Reward) -> Bool { reward >= 3 }
