@@ -5,7 +5,7 @@ import ./tastes { Tastes, Worth }
 import ./trades { Trade }
 
 // The cost of flying somewhere and back, in crumbs.
-pub type Effort = u16
+pub type Effort = Size
 
 pub data Sighting { trinket: Size, look: Look, effort: Effort }
 pub data Errand { key trinket: Size, expected: Worth, effort: Effort }

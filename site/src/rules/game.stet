@@ -47,6 +47,7 @@ pub type Game {
   pub readonly goodwill: Goodwill = Goodwill(),
   pub readonly thefts: Int = 0,
   pub readonly softness: Softness = 0,
+  unsold: List<Size> = [],
 }
   // The magpie has the one trinket that she's bringing or selling, and otherwise has none.
   claim every id in 0..@goods.places.size {
@@ -80,6 +81,7 @@ pub fn Game.new(pattern: Pattern, seed: Int) -> Game {
 }
 
 pub fn Game.allows(self, move: Move) -> Bool {
+  if @is_won() { return false }
   match move {
     :pick_up => @stage is :flying_out(_)
     :land => @stage is :flying_back(_)
@@ -142,11 +144,19 @@ pub fn Game.play(edit self, move: Move) {
   }
 }
 
+pub fn Game.pieces_set(self) -> Int { @goods.places.count(place => place is :mosaic(_)) }
+
+pub fn Game.is_won(self) -> Bool {
+  @pieces_set() == @pattern.slots().size and neighbors.worried(@goods).is_empty()
+}
+
 pub fn Game.can_serve(self, payment: Food) -> Bool {
   @goods.pantry.covers(payment) and 1 <= payment.value() <= saucer_limit
 }
 
 pub fn Game.asking_price(self, id: Size) -> Reward {
+  // Once she has failed to sell something, she'll take anything for it.
+  if @unsold.has(id) { return 1 }
   expected = Tastes(@goods.trades).expected(@goods.trinkets[id].look())
   haggling.asking_price(expected, haggling.nerve(@goods.trades))
 }
@@ -167,7 +177,7 @@ pub fn Game.sightings(self) -> List<Sighting> {
   var seen = List<Sighting>()
   for id, trinket in @goods.trinkets {
     effort = match @goods.places[id] {
-      :home => trinket.site.effort
+      :home => trinket.site.effort + @goodwill.extra_effort(id)
       :nest(since_day) if since_day < errand_day => nest_effort
       else => continue
     }
@@ -196,6 +206,7 @@ fn Game.offer(edit self, id: Size, payment: Food, refused: Reward?) {
   match haggling.answer(@asking_price(id), payment.value(), refused) {
     :accept(haggle) => {
       @goods.exchange(id, payment, haggle)
+      @unsold.retain(other => other != id)
       if trades.is_generous(payment.value()) {
         @softness = begging.learn(@softness, :generous_trade)
       }
@@ -211,6 +222,7 @@ fn Game.fly_off(edit self, id: Size) {
   proved require @stage.held() == id
 
   @goods.move(id, :nest(@day))
+  if not @unsold.has(id) { @unsold.push(id) }
   @stage = :flown_off(id)
 }
 

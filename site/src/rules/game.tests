@@ -34,7 +34,7 @@ test "what you wave off goes to her nest, and is out of reach until the next day
   expect not game.sightings().any(seen => seen.trinket == 0)
 
   evening = after([Move.wave_off] + next_visit + [one_peanut] + next_visit)
-  expect evening.sightings().first_where(seen => seen.trinket == 0)?.effort == 100
+  expect evening.sightings().first_where(seen => seen.trinket == 0)?.effort == 60
 }
 
 test "night falls after three errands" {
@@ -83,6 +83,10 @@ test "giving something back fills its gap, and earns cheese only the first time"
   expect game.goods.places[id] == :home and neighbors.worried(game.goods).is_empty()
   expect game.goods.pantry.cheese == 1
   expect game.goodwill.reward_for(id) == Food {}
+
+  // Its owner now watches it, which adds a peanut to the effort.
+  effort = game.sightings().first_where(seen => seen.trinket == id)?.effort
+  expect effort == game.goods.trinkets[id].site.effort + 100
 }
 
 fn after_a_generous_day() -> Game {

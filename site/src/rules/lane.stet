@@ -9,15 +9,15 @@ pub table Neighbor | title: Str {
 }
 
 pub table Site | title: Str            | effort: Effort {
-  wall         | "the garden wall"     | 20
-  porch        | "Mrs. Okafor’s porch" | 30
-  cafe         | "Luis’s café"         | 40
-  shed         | "Mr. Bell’s shed"     | 50
-  pond         | "the duck pond"       | 70
-  kiln         | "the old kiln"        | 90
+  wall         | "the garden wall"     | 10
+  porch        | "Mrs. Okafor’s porch" | 20
+  cafe         | "Luis’s café"         | 30
+  shed         | "Mr. Bell’s shed"     | 30
+  pond         | "the duck pond"       | 40
+  kiln         | "the old kiln"        | 50
 }
 
-pub const nest_effort: Effort = 100
+pub const nest_effort: Effort = 60
 
 pub Neighbor is Json
 pub Site is Json

@@ -1,7 +1,7 @@
 // All that a magpie notices about a trinket: its color, its shape and its shine.
 import json { Json }
 
-pub type Color = blue | green | red | gold | silver
+pub type Color = blue | green | red | white | violet | gold | silver
 pub type Shape = square | round | pointed | long
 pub type Shine = dull | glossy | sparkly
 

@@ -45,10 +45,10 @@ const sailboat: List<Slot> = [
   Slot { color: :red, shape: :square, x: 0, y: 46 },
   Slot { color: :red, shape: :square, x: -42, y: 41, turn: 12 },
   Slot { color: :red, shape: :square, x: 42, y: 41, turn: -12 },
-  Slot { color: :gold, shape: :long, x: 0, y: -2 },
-  Slot { color: :gold, shape: :long, x: 0, y: -54 },
-  Slot { color: :silver, shape: :pointed, x: -32, y: -10, turn: 12 },
-  Slot { color: :silver, shape: :pointed, x: 32, y: -20, turn: -12 },
+  Slot { color: :red, shape: :long, x: 0, y: -2 },
+  Slot { color: :red, shape: :long, x: 0, y: -54 },
+  Slot { color: :white, shape: :pointed, x: -32, y: -10, turn: 12 },
+  Slot { color: :white, shape: :pointed, x: 32, y: -20, turn: -12 },
   Slot { color: :red, shape: :pointed, x: 20, y: -96, turn: 90 },
   Slot { color: :gold, shape: :round, x: -70, y: -68 },
 ]
@@ -60,10 +60,10 @@ const dragonfly: List<Slot> = [
   Slot { color: :green, shape: :round, x: 0, y: -6 },
   Slot { color: :blue, shape: :long, x: 0, y: 42 },
   Slot { color: :blue, shape: :long, x: 0, y: 94 },
-  Slot { color: :silver, shape: :long, x: -48, y: -44, turn: -86 },
-  Slot { color: :silver, shape: :long, x: 48, y: -44, turn: 86 },
-  Slot { color: :silver, shape: :pointed, x: -94, y: -47, turn: -86 },
-  Slot { color: :silver, shape: :pointed, x: 94, y: -47, turn: 86 },
-  Slot { color: :silver, shape: :pointed, x: -45, y: 2, turn: -108 },
-  Slot { color: :silver, shape: :pointed, x: 45, y: 2, turn: 108 },
+  Slot { color: :white, shape: :long, x: -48, y: -44, turn: -86 },
+  Slot { color: :white, shape: :long, x: 48, y: -44, turn: 86 },
+  Slot { color: :white, shape: :pointed, x: -94, y: -47, turn: -86 },
+  Slot { color: :white, shape: :pointed, x: 94, y: -47, turn: 86 },
+  Slot { color: :white, shape: :pointed, x: -45, y: 2, turn: -108 },
+  Slot { color: :white, shape: :pointed, x: 45, y: 2, turn: 108 },
 ]

@@ -6,10 +6,13 @@ import ./lane { Neighbor }
 
 pub const max_hearts = 3
 
+const effort_per_return = 100
+
 pub type Goodwill {
   // A neighbor is listed once for each night that they went to bed missing something.
   grievances: List<Neighbor> = [],
-  rewarded: List<Size> = [],
+  // A trinket is listed once for each time that you gave it back.
+  returns: List<Size> = [],
 }
 
 pub Goodwill is Json
@@ -24,11 +27,15 @@ pub fn Goodwill.pass_night(edit self, stock: Goods) { @grievances.extend(worried
 
 // A thing earns a reward only the first time that it comes back, so thieving doesn't pay for long.
 pub fn Goodwill.reward_for(self, id: Size) -> Food {
-  if @rewarded.has(id) { Food {} } else { Food { cheese: 1 } }
+  if @returns.has(id) { Food {} } else { Food { cheese: 1 } }
 }
 
-pub fn Goodwill.note_return(edit self, id: Size) {
-  if not @rewarded.has(id) { @rewarded.push(id) }
+pub fn Goodwill.note_return(edit self, id: Size) { @returns.push(id) }
+
+// Each time that a thing comes back, its owner watches it more closely, and the magpie has to
+// circle for longer before she can take it.
+pub fn Goodwill.extra_effort(self, id: Size) -> Int {
+  @returns.count(other => other == id) * effort_per_return
 }
 
 pub fn missed_by(stock: Goods, neighbor: Neighbor) -> List<Size> {

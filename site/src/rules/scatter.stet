@@ -7,19 +7,16 @@ import ./trinkets { Kind, Trinket }
 
 pub const spots_per_site = 6
 
-// There are this many more pieces for the mosaic than it needs, besides any that turn up by chance.
-const spare_count = 5
-
 // The first of these is the tile that the magpie brings on the first morning.
 const fixtures: List<Trinket> = [
   Trinket { kind: :tile, color: :blue, site: :wall },
   Trinket { kind: :door_key, color: :gold, site: :porch },
-  Trinket { kind: :earring, color: :red, site: :porch },
+  Trinket { kind: :earring, color: :green, site: :porch },
   Trinket { kind: :ring, color: :silver, site: :porch },
   Trinket { kind: :teaspoon, color: :silver, site: :cafe },
-  Trinket { kind: :sugar_spoon, color: :blue, site: :cafe },
+  Trinket { kind: :sugar_spoon, color: :gold, site: :cafe },
   Trinket { kind: :die, color: :red, site: :cafe },
-  Trinket { kind: :shed_key, color: :green, site: :shed },
+  Trinket { kind: :shed_key, color: :silver, site: :shed },
   Trinket { kind: :watch, color: :gold, site: :shed },
   Trinket { kind: :stamp, color: :blue, site: :shed },
 ]
@@ -44,23 +41,26 @@ pub fn scatter(pattern: Pattern, seed: Int) -> List<Trinket> {
 }
 
 fn make_scraps(edit rng: Rng, pattern: Pattern) -> List<Scrap> {
-  needed = pattern.slots()[1..]
+  needs = pattern.slots().map(slot => (slot.color, slot.shape))
   var scraps = List<Scrap>()
-  for slot in rng.sample(needed, spare_count) + needed {
-    scraps.push(Scrap { kind: scrap_kind(edit rng, slot.shape), color: slot.color })
-  }
+  for (color, shape) in needs[1..] { scraps.push(make_scrap(edit rng, color, shape)) }
 
+  // There's a spare for each sort of piece, and the rest is junk in the colors that aren't needed.
+  for (color, shape) in Set.of(needs) { scraps.push(make_scrap(edit rng, color, shape)) }
+  junk_colors = Color.all.filter(color => not needs.any(need => need.0 == color))
   while scraps.size < Site.all.size * spots_per_site - fixtures.size {
     shape = pick(edit rng, Shape.all)
-    scraps.push(Scrap { kind: scrap_kind(edit rng, shape), color: pick(edit rng, Color.all) })
+    color = pick(edit rng, junk_colors)
+    scraps.push(make_scrap(edit rng, color, shape))
   }
 
   rng.shuffle(edit scraps)
   scraps
 }
 
-fn scrap_kind(edit rng: Rng, shape: Shape) -> Kind {
-  pick(edit rng, Kind.all.filter(kind => kind.owner is none and kind.shape == shape))
+fn make_scrap(edit rng: Rng, color: Color, shape: Shape) -> Scrap {
+  kinds = Kind.all.filter(kind => kind.owner is none and kind.shape == shape)
+  Scrap { kind: pick(edit rng, kinds), color }
 }
 
 fn pick<T: Copy>(edit rng: Rng, items: [T]) -> T { items[rng.below(items.size)] }

@@ -19,9 +19,10 @@ pub fn Tastes.new(history: [Trade]) -> Tastes {
 
 pub fn Tastes.worth(self, feature: Feature) -> Worth { @learned.get(feature) else first_guess }
 
-// The reward that she expects for a trinket is the average worth of its three features.
+// The reward that she expects for a trinket is the average worth of its three features, in which
+// the color counts twice.
 pub fn Tastes.expected(self, look: Look) -> Worth {
-  (@worth(:color(look.color)) + @worth(:shape(look.shape)) + @worth(:shine(look.shine))) / 3
+  (2 * @worth(:color(look.color)) + @worth(:shape(look.shape)) + @worth(:shine(look.shine))) / 4
 }
 
 pub fn Tastes.learn(edit self, look: Look, reward: Reward) {

@@ -11,7 +11,7 @@ test "before any trade, she expects two peanuts for anything" (look: Look) {
 test "a rich reward for a tile rubs off on a spoon that has the same shine" {
   tastes = Tastes([paid(tile, 8)])
   expect tastes.expected(tile) == 500
-  expect tastes.expected(spoon) == 300
+  expect tastes.expected(spoon) == 275
   expect tastes.expected(button) == 200
 }
 

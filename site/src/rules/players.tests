@@ -1,0 +1,85 @@
+// Automatic players. They show that a game can be won, and that how you pay makes a difference.
+import ./food { Food, cheese_value, saucer_limit }
+import ./game { Game, Move }
+import ./mosaic { Pattern }
+
+// A miser pays one peanut for everything, and a spendthrift pays four. A teacher pays well only for
+// the colors that the mosaic still needs.
+pub type Player = miser | spendthrift | teacher
+
+pub fn play_out(player: Player, pattern: Pattern, seed: Int) -> Game {
+  var state = Game(pattern, seed)
+  while not state.is_won() and state.day < 60 { state.play(next_move(player, state)) }
+  state
+}
+
+pub fn next_move(player: Player, state: Game) -> Move {
+  for id in state.goods.at(:shelf) {
+    if state.allows(:set_piece(id)) { return :set_piece(id) }
+
+    // Until nightfall, a thing is safer on the shelf, where it can't be stolen again.
+    is_time = state.stage is :night(_) or state.pieces_set() == state.pattern.slots().size
+    if is_time and state.allows(:give_back(id)) { return :give_back(id) }
+  }
+
+  match state.stage {
+    :flying_out(_) => :pick_up
+    :flying_back(_) => :land
+    :bargaining(id, none) => offer(state, opening_bid(player, state, id))
+    :bargaining(id, some(first)) => offer(state, last_bid(state, id, first))
+    :traded(_) | :flown_off(_) => :carry_on
+    :begging(_) => if state.allows(:feed) { :feed } else { :shoo }
+    :night(_) => :sleep
+  }
+}
+
+fn opening_bid(player: Player, state: Game, id: Size) -> Int {
+  match player {
+    :miser => 1
+    :spendthrift => 4
+    :teacher => if wants_more_of_its_color(state, id) { 3 } else { 1 }
+  }
+}
+
+fn last_bid(state: Game, id: Size, first: Int) -> Int {
+  is_junk = state.free_slot(id) is none and state.goods.trinkets[id].kind.owner is none
+  if is_junk { first } else { state.asking_price(id) - 1 }
+}
+
+fn wants_more_of_its_color(state: Game, id: Size) -> Bool {
+  var gaps = if state.free_slot(id) is none { 0 } else { -1 }
+  for index, slot in state.pattern.slots() {
+    if slot.color == state.goods.trinkets[id].color and state.goods.at(:mosaic(index)).is_empty() {
+      gaps += 1
+    }
+  }
+
+  gaps > 0
+}
+
+// Offers as nearly this much as the pantry allows, using up the cheese first.
+fn offer(state: Game, bid: Int) -> Move {
+  pantry = state.goods.pantry
+  cheese = min(
+    pantry.cheese,
+    if pantry.peanuts == 0 { bid.ceil_div(cheese_value) } else { bid / cheese_value },
+  )
+  payment = Food { cheese, peanuts: (bid - cheese * cheese_value).clamp(0, pantry.peanuts) }
+  if state.can_serve(payment) { :offer(payment) } else { :wave_off }
+}
+
+test "every sort of player finishes in the end" (player: Player, pattern: Pattern, seed: u16) {
+  set_time_limit(120s)
+  expect play_out(player, pattern, seed).is_won()
+}
+
+test "teaching her is quicker than paying one price for everything, and she steals less" {
+  set_time_limit(120s)
+  pattern = each(Pattern.poppy, Pattern.sailboat, Pattern.dragonfly)
+  taught = List.filled_by(8, seed => play_out(:teacher, pattern, seed))
+  for player in [Player.miser, :spendthrift] {
+    untaught = List.filled_by(8, seed => play_out(player, pattern, seed))
+    expect taught.sum(state => state.day) < untaught.sum(state => state.day)
+    expect taught.sum(state => state.thefts) < untaught.sum(state => state.thefts)
+  }
+}
