@@ -54,6 +54,16 @@ pub type Game {
     (@goods.places[id] == :magpie) == (@stage.held() == id)
   }
   claim if @stage.subject() is some(id) { id < @goods.places.size }
+  // Each piece of the mosaic suits its slot, and has that slot to itself.
+  // allow(slow-guard): A lane has only 36 trinkets.
+  claim every id in 0..@goods.places.size {
+    if @goods.places[id] is :mosaic(slot) {
+      slot < @pattern.slots().size
+        and @pattern.slots()[slot].takes(@goods.trinkets[id])
+        and every other in 0..id { @goods.places[other] != :mosaic(slot) }
+    }
+  }
+
   // She never goes after anything that's yours.
   claim if @stage is :flying_out(id) { not @goods.places[id].is_yours() }
 
@@ -118,6 +128,19 @@ pub fn Game.play(edit self, move: Move) {
       not @goods.places[id].is_yours()
         and @goods.pantry == old @goods.pantry
         and @goods.trades == old @goods.trades
+    }
+  }
+
+  // Whenever she sets off, it's on the errand that she chooses from her trades and what she can
+  // see.
+  claim if move == :carry_on and (old self).allows(move) and @stage is :flying_out(id) {
+    errands.choose(old @goods.trades, (old self).sightings())?.trinket == id
+  }
+
+  // Nothing leaves the mosaic, and nothing leaves the shelf unless you move it.
+  claim every id in 0..@goods.places.size {
+    if old @goods.places[id].is_yours() and move != :set_piece(id) and move != :give_back(id) {
+      @goods.places[id] == old @goods.places[id]
     }
   }
 
