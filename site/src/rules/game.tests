@@ -1,5 +1,3 @@
-import ./trinkets { Place }
-
 fn after(moves: [Move]) -> Game {
   var game = Game(:poppy, 1)
   for move in moves { game.play(move) }

@@ -1,0 +1,1 @@
+.pane { fill: var(--panes); transition: fill 1.5s }

@@ -1,0 +1,39 @@
+// The view from the window, with every trinket that's out of doors.
+import ../art/houses { Houses }
+import ../art/landscape
+import ../art/layout
+import ../art/trinket_art { Drawing, Gap }
+import ../rules/trinkets { Place, Trinket }
+import ../session
+import ../words
+
+pub view WindowView() {
+  <svg
+    class="scene at-{words.time_of_day(session.now).name}"
+    viewBox="0 0 {layout.width} {layout.height}"
+    role="img"
+    aria-label="Rowan Lane, seen from your window"
+  >
+    <landscape.Sky/>
+    <g class="outdoors">
+      <landscape.Hills/>
+      <Houses/>
+      <landscape.LaneAndWall/>
+    </g>
+    for id, trinket in session.now.goods.trinkets key id {
+      <Spot id={id} trinket={trinket} place={session.now.goods.places[id]}/>
+    }
+    <landscape.Sill/>
+  </svg>
+}
+
+view Spot(id: Size, trinket: Trinket, place: Place) {
+  <g
+    class="spot"
+    transform="{layout.spot(id, trinket.site).translation()} scale(1.2)"
+    data-tip={words.whereabouts(trinket, place)}
+  >
+    <circle r="16" class.halo={place == :home}/>
+    if place == :home { <Drawing trinket={trinket}/> } else { <Gap trinket={trinket}/> }
+  </g>
+}

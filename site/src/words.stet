@@ -1,0 +1,34 @@
+// Names and short phrases that several parts of the page share.
+import ./rules/game { Game }
+import ./rules/trinkets { Place, Trinket }
+
+pub type TimeOfDay = morning | midday | afternoon | dusk | night
+
+pub fn time_of_day(state: Game) -> TimeOfDay {
+  match (state.stage, state.errands_today) {
+    (:night(_), _) => :night
+    (:begging(_), _) => :dusk
+    (_, 1) => :morning
+    (_, 2) => :midday
+    else => :afternoon
+  }
+}
+
+pub fn capitalized(phrase: Str) -> Text { phrase[..1].upper_ascii() + phrase[1..] }
+
+// Gives "the blue tile", or "Luis’s silver teaspoon".
+pub fn the(trinket: Trinket) -> Text {
+  owner = trinket.kind.owner else return "the {trinket.title()}"
+  "{owner.title}’s {trinket.title()}"
+}
+
+pub fn whereabouts(trinket: Trinket, place: Place) -> Text {
+  name = capitalized(the(trinket))
+  match place {
+    :home => "{name}: {trinket.kind.shape.name} and {trinket.kind.shine.name}"
+    :magpie => "{name} was here. The magpie has it."
+    :shelf => "{name} was here. It’s on your shelf."
+    :nest(_) => "{name} was here. It’s in her nest."
+    :mosaic(_) => "{name} was here. It’s in your mosaic."
+  }
+}
