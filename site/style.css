@@ -15,6 +15,11 @@
 
 html, body { background: var(--paper) }
 
+h1, h2, h3, p { margin: 0 }
+h2, h3 { font-family: var(--font-heading) }
+
+.sheet { padding: .9rem 1rem; border: 1px solid var(--rule); border-radius: 14px; background: var(--sheet) }
+
 .tint-blue { --tint: #3574cf; --tint-light: #b5d5fa; --tint-dark: #1b3f7c }
 .tint-green { --tint: #23a065; --tint-light: #a6e8bf; --tint-dark: #115536 }
 .tint-red { --tint: #dd4338; --tint-light: #fbaa98; --tint-dark: #7f1e1a }
@@ -24,6 +29,11 @@ html, body { background: var(--paper) }
 .tint-silver { --tint: #a3afbc; --tint-light: #e2e9f0; --tint-dark: #444f5c }
 
 .thumbnail { width: var(--thumbnail, 1.75rem); height: var(--thumbnail, 1.75rem); flex: none }
+
+/* The ways in which the magpie moves her head. */
+@keyframes peer { 0%, 30%, 70%, 100% { transform: none } 36%, 62% { transform: rotate(-24deg) } }
+@keyframes snub { to { transform: rotate(34deg) } }
+@keyframes peck { 50% { transform: translate(-8px, 10px) rotate(-48deg) } }
 
 @media (prefers-reduced-motion: reduce) {
   svg, svg * { animation: none !important; transition: none !important }

@@ -1,10 +1,21 @@
 import widgets/tooltips
+import ./session
+import ./views/counter { Counter }
 import ./views/window { WindowView }
+import ./words
 
 view Page() {
   <main>
-    <h1>"Trading With a Magpie"</h1>
-    <WindowView/>
+    <header>
+      <h1>"Trading With a Magpie"</h1>
+      <p class="date">"Day {session.now.day}, {words.time_of_day(session.now).name}"</p>
+    </header>
+    <div class="outside">
+      <WindowView/>
+    </div>
+    <div class="inside">
+      <Counter/>
+    </div>
     <tooltips.Tooltips/>
   </main>
 }

@@ -1,12 +1,41 @@
 // The game that's being played, which the browser keeps between visits.
 import storage
+import ./rules/food { Food }
 import ./rules/game { Game, Move }
 
-// Everyone's first game is on the same lane.
+pub const flight_time = 1100ms
+
+// Everyone's first game is on the same lane, which is a gentle one.
 const first_seed = 5
 
-live saved = storage.slot("magpie", Game(:poppy, first_seed))
+live saved = storage.slot("magpie", Game(:poppy, first_seed), on.outside_change: @saucer = Food {})
 
 pub live now: Game = @saved.value
 
-pub fn play(move: Move) { @saved.change(it => it.play(move)) }
+// The offer that you're putting together. The food stays in the pantry until she accepts it.
+pub var saucer = Food {}
+
+pub fn play(move: Move) {
+  @saved.change(it => it.play(move))
+  if @now.stage is not :bargaining(_, _) { @saucer = Food {} }
+}
+
+pub fn can_add(morsel: Food) -> Bool { @now.allows(:offer(@saucer.plus(morsel))) }
+
+pub fn add(morsel: Food) {
+  if can_add(morsel) { @saucer = @saucer.plus(morsel) }
+}
+
+pub fn take_back(morsel: Food) {
+  served = @saucer
+  if served.covers(morsel) { @saucer = served.minus(morsel) }
+}
+
+// The magpie makes her own moves, each after the time that it takes to fly there.
+task fly {
+  restart on @now.stage
+
+  move = [Move.pick_up, :land].first_where(hers => @now.allows(hers)) else return
+  await sleep(flight_time)
+  play(move)
+}

@@ -32,3 +32,16 @@ pub fn whereabouts(trinket: Trinket, place: Place) -> Text {
     :mosaic(_) => "{name} was here. It’s in your mosaic."
   }
 }
+
+// Gives "a blue tile", or "Luis’s silver teaspoon".
+pub fn a(trinket: Trinket) -> Text {
+  if trinket.kind.owner is none { "a {trinket.title()}" } else { the(trinket) }
+}
+
+pub fn peanuts(count: Int) -> Text { count.with_noun("peanut", "peanuts") }
+
+// Gives "a", "a and b" or "a, b and c".
+pub fn listed(items: [Text]) -> Text {
+  if items.size < 2 { return items.join("") }
+  "{items[..items.size - 1].join(", ")} and {items[items.size - 1]}"
+}

@@ -1,4 +1,5 @@
 // Where things are in the view from the window.
+import ../rules/goods { Goods }
 import ../rules/lane { Site }
 import ../rules/scatter { spots_per_site }
 
@@ -24,6 +25,11 @@ table spots(site: Site) -> [(Int, Int); spots_per_site] {
 pub fn spot(id: Size, site: Site) -> Point {
   (x, y) = spots(site)[id % spots_per_site]
   Point { x, y }
+}
+
+// Where she has to fly to fetch this trinket.
+pub fn destination(stock: Goods, id: Size) -> Point {
+  if stock.places[id] is :nest(_) { nest } else { spot(id, stock.trinkets[id].site) }
 }
 
 pub fn Point.translation(self) -> Text { "translate({@x} {@y})" }

@@ -1,4 +1,4 @@
-.scene { display: block; width: 100%; user-select: none; --darkness: 0; --panes: #b5d3da; --light: none }
+.scene { display: block; width: 100%; border-radius: 14px; user-select: none; --darkness: 0; --panes: #b5d3da; --light: none }
 
 .at-morning { --zenith: #a9d3e4; --horizon: #fdebc8; --sun: translate(140px, 84px) }
 .at-midday { --zenith: #86c3e6; --horizon: #dff1f2; --sun: translate(420px, 56px) }

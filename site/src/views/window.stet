@@ -6,6 +6,7 @@ import ../art/trinket_art { Drawing, Gap }
 import ../rules/trinkets { Place, Trinket }
 import ../session
 import ../words
+import ./sill
 
 pub view WindowView() {
   <svg
@@ -23,7 +24,11 @@ pub view WindowView() {
     for id, trinket in session.now.goods.trinkets key id {
       <Spot id={id} trinket={trinket} place={session.now.goods.places[id]}/>
     }
+    <sill.Hoard/>
     <landscape.Sill/>
+    <sill.Saucer/>
+    <sill.Wares/>
+    <sill.Magpie/>
   </svg>
 }
 

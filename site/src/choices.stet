@@ -1,0 +1,49 @@
+// What the buttons beside the window say and do at each stage.
+import ./rules/begging
+import ./rules/food { Food }
+import ./rules/game { Game, Move, errands_per_day }
+import ./words
+
+pub data Choice { label: Text, move: Move }
+
+// There's nothing to choose while she's in the air.
+pub fn main_choice(state: Game, saucer: Food) -> Choice? {
+  match state.stage {
+    :flying_out(_) | :flying_back(_) => none
+    :bargaining(_, refused) => Choice {
+      label: offer_label(saucer.value(), refused),
+      move: :offer(saucer),
+    }
+    :traded(_) | :flown_off(_) => carry_on(state)
+    :begging(count) => feed(begging.meal(count, state.goods.pantry))
+    :night(_) => Choice { label: "Go to bed", move: :sleep }
+  }
+}
+
+pub fn other_choice(state: Game) -> Choice? {
+  match state.stage {
+    :bargaining(_, _) => Choice { label: "Wave her off", move: :wave_off }
+    :begging(_) => Choice { label: "Shoo", move: :shoo }
+    else => none
+  }
+}
+
+fn offer_label(value: Int, refused: Int?) -> Text {
+  if value == 0 { return "Put out some food" }
+  first = refused else return "Offer {value}"
+  if value < first { return "Drop to {value}" }
+  if value > first { "Raise to {value}" } else { "Stand firm at {value}" }
+}
+
+fn carry_on(state: Game) -> Choice {
+  has_errand = state.errands_today < errands_per_day and state.next_errand() is not none
+  Choice {
+    label: if has_errand { "Watch where she goes" } else { "Call it a day" },
+    move: :carry_on,
+  }
+}
+
+fn feed(meal: Food) -> Choice {
+  dish = if meal.cheese > 0 { "some cheese" } else { words.peanuts(meal.peanuts) }
+  Choice { label: "Give {dish}", move: :feed }
+}

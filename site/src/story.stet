@@ -1,0 +1,107 @@
+// Tells what's happening on the sill.
+import ./rules/game { Game }
+import ./rules/goods { Goods }
+import ./rules/neighbors
+import ./words { capitalized, peanuts, the }
+
+pub data Passage { heading: Text, body: Text }
+
+pub fn tell(state: Game) -> Passage {
+  match state.stage {
+    :flying_out(id) => setting_off(state, id)
+    :flying_back(id) => Passage {
+      heading: "Here she comes",
+      body: "She has {the(state.goods.trinkets[id])} in her beak.",
+    }
+    :bargaining(id, none) => arrival(state, id)
+    :bargaining(id, some(_)) => holding_out(state.asking_price(id))
+    :traded(id) => deal(state, id)
+    :flown_off(id) => Passage {
+      heading: "No deal",
+      body: "You keep your food, and she takes {the(state.goods.trinkets[id])} to her nest. "
+        + "She may bring it back another day, for any price.",
+    }
+    :begging(count) => begging(count)
+    :night(is_brood_hungry) => night(state.goods, is_brood_hungry)
+  }
+}
+
+fn setting_off(state: Game, id: Size) -> Passage {
+  site = state.goods.trinkets[id].site
+  goal = if state.goods.places[id] == :home { site.title } else { "her nest" }
+  Passage { heading: "Off she goes", body: "She’s making straight for {goal}." }
+}
+
+fn arrival(state: Game, id: Size) -> Passage {
+  if state.day == 1 and state.errands_today == 1 {
+    return Passage {
+      heading: "A blue tile on your sill",
+      body: "A magpie has just set it down. She looks at you, then at the saucer. "
+        + "The tile would make a fine start to a mosaic.",
+    }
+  }
+
+  Passage { heading: capitalized(words.a(state.goods.trinkets[id])), body: appraisal(state, id) }
+}
+
+fn appraisal(state: Game, id: Size) -> Text {
+  if state.goods.trinkets[id].kind.owner is not none { return "Oh dear. That will be missed." }
+  if state.free_slot(id) is none {
+    "It’s no use for the mosaic."
+  } else {
+    "It would fit your mosaic!"
+  }
+}
+
+fn holding_out(price: Int) -> Passage {
+  Passage {
+    heading: "She’s holding out for {price}",
+    body: "She has learned that you can do better. You get one last offer, and she’ll come down "
+      + "by one peanut, no more. If you raise yours, she’ll be bolder next time.",
+  }
+}
+
+fn deal(state: Game, id: Size) -> Passage {
+  manner = match state.goods.trades.last()?.haggle {
+    some(:raised) => "She gulps it all down. Holding out worked, and she won’t forget it."
+    some(:stood_firm) =>
+      "She eats with bad grace. Holding out got her nothing, and she has lost some nerve."
+    else => "She clears the saucer, and takes a good look at what earned it."
+  }
+
+  Passage { heading: "It’s a deal", body: "{manner} {fate(state, id)}" }
+}
+
+fn fate(state: Game, id: Size) -> Text {
+  name = capitalized(the(state.goods.trinkets[id]))
+  match state.goods.places[id] {
+    :home => "{name} is back where it belongs."
+    :mosaic(_) => "{name} is in your mosaic."
+    else => "{name} is on your shelf."
+  }
+}
+
+fn begging(count: Int) -> Passage {
+  Passage {
+    heading: if count == 1 {
+      "She has sent a youngster"
+    } else {
+      "She has sent {count} youngsters"
+    },
+    body: "Word has reached the nest that you’re generous. Feed her young, and more will come. "
+      + "Shoo them, and she’ll spend tomorrow’s first errand digging for worms.",
+  }
+}
+
+fn night(stock: Goods, is_brood_hungry: Bool) -> Passage {
+  worried = neighbors.worried(stock).map(neighbor => "{neighbor.title}")
+  lane = if worried.is_empty() {
+    "Nobody is missing a thing."
+  } else {
+    "{words.listed(worried)} will lie awake over what’s missing, and think the less of you."
+  }
+
+  breakfast = "You’ll have {peanuts(neighbors.morning_food(stock).peanuts)} more in the morning."
+  worms = if is_brood_hungry { " The magpie won’t come until midday." } else { "" }
+  Passage { heading: "Night falls on Rowan Lane", body: "{lane} {breakfast}{worms}" }
+}

@@ -1,0 +1,91 @@
+// The panel beside the window, where the story is told and you make your offers.
+import icons { Icon }
+import ../art/food_art { Cheese, Peanut }
+import ../choices { Choice }
+import ../rules/food { Food, cheese_value, saucer_limit }
+import ../session
+import ../story
+
+pub view Counter() {
+  live passage = story.tell(session.now)
+
+  <section class="counter sheet" aria-label="On the sill">
+    <div class="story" role="status">
+      <h2>{@passage.heading}</h2>
+      <p>{@passage.body}</p>
+    </div>
+    <Pantry/>
+    <Buttons/>
+  </section>
+}
+
+view Pantry() {
+  live pantry = session.now.goods.pantry
+
+  <div class="pantry">
+    <Jar
+      name="peanut"
+      morsel={Food { peanuts: 1 }}
+      stock={@pantry.peanuts}
+      served={session.saucer.peanuts}
+    >
+      <Peanut/>
+    </Jar>
+    <Jar
+      name="cheese"
+      morsel={Food { cheese: 1 }}
+      stock={@pantry.cheese}
+      served={session.saucer.cheese}
+    >
+      <Cheese/>
+    </Jar>
+  </div>
+}
+
+view Jar(name: Str, morsel: Food, stock: Int, served: Int, children: view()) {
+  <div class="jar jar-{name}">
+    <button
+      class="add"
+      aria-label="Add {name}"
+      disabled={not session.can_add(morsel)}
+      on.click={session.add(morsel)}
+    >
+      <svg class="thumbnail" viewBox="-14 -14 28 28" aria-hidden="true">children()</svg>
+      <span>"Add {name}"<small>"worth {morsel.value()} · {stock - served} left"</small></span>
+    </button>
+    <button
+      class="icon"
+      aria-label="Take back {name}"
+      disabled={served == 0}
+      on.click={session.take_back(morsel)}
+    >
+      <Icon name={icons.minus}/>
+    </button>
+  </div>
+}
+
+view Buttons() {
+  live main = choices.main_choice(session.now, session.saucer)
+  live is_ready = @main is some(choice) and session.now.allows(choice.move)
+
+  // The buttons change as soon as they're pressed, so the second half of a double click would make
+  // a choice that you hadn't seen.
+  fn press(choice: Choice?, event: PointerEvent) {
+    if choice is some(chosen) and event.click_count < 2 { session.play(chosen.move) }
+  }
+
+  <div class="buttons">
+    // This is never `disabled`, so that it keeps the focus from one stage to the next.
+    <button
+      id="main-choice"
+      class="primary"
+      aria-disabled={not @is_ready}
+      on.click={press(@main, event)}
+    >
+      {@main?.label else "She’s on the wing…"}
+    </button>
+    if choices.other_choice(session.now) is some(other) {
+      <button on.click={press(other, event)}>{other.label}</button>
+    }
+  </div>
+}
