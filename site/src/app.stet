@@ -1,6 +1,8 @@
 import widgets/tooltips
 import ./session
 import ./views/counter { Counter }
+import ./views/plaque { Plaque }
+import ./views/shelf { Shelf }
 import ./views/window { WindowView }
 import ./words
 
@@ -12,9 +14,11 @@ view Page() {
     </header>
     <div class="outside">
       <WindowView/>
+      <Shelf/>
     </div>
     <div class="inside">
       <Counter/>
+      <Plaque/>
     </div>
     <tooltips.Tooltips/>
   </main>

@@ -14,7 +14,8 @@ pub fn main_choice(state: Game, saucer: Food) -> Choice? {
       label: offer_label(saucer.value(), refused),
       move: :offer(saucer),
     }
-    :traded(_) | :flown_off(_) => carry_on(state)
+    :traded(id) => use_for(state, id) else carry_on(state)
+    :flown_off(_) => carry_on(state)
     :begging(count) => feed(begging.meal(count, state.goods.pantry))
     :night(_) => Choice { label: "Go to bed", move: :sleep }
   }
@@ -23,9 +24,21 @@ pub fn main_choice(state: Game, saucer: Food) -> Choice? {
 pub fn other_choice(state: Game) -> Choice? {
   match state.stage {
     :bargaining(_, _) => Choice { label: "Wave her off", move: :wave_off }
+    :traded(id) if state.allows(:give_back(id)) => Choice { label: "Later", move: :carry_on }
     :begging(_) => Choice { label: "Shoo", move: :shoo }
     else => none
   }
+}
+
+// What can be done with something on the shelf. Junk has no use.
+pub fn use_for(state: Game, id: Size) -> Choice? {
+  if state.allows(:set_piece(id)) {
+    return Choice { label: "Set it in the mosaic", move: :set_piece(id) }
+  }
+
+  if not state.allows(:give_back(id)) { return none }
+  owner = try state.goods.trinkets[id].kind.owner
+  Choice { label: "Give it back to {owner.title}", move: :give_back(id) }
 }
 
 fn offer_label(value: Int, refused: Int?) -> Text {
