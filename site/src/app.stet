@@ -1,6 +1,8 @@
+import widgets/toasts
 import widgets/tooltips
 import ./session
 import ./views/counter { Counter }
+import ./views/neighborhood { Neighborhood }
 import ./views/plaque { Plaque }
 import ./views/shelf { Shelf }
 import ./views/window { WindowView }
@@ -15,11 +17,13 @@ view Page() {
     <div class="outside">
       <WindowView/>
       <Shelf/>
+      <Neighborhood/>
     </div>
     <div class="inside">
       <Counter/>
       <Plaque/>
     </div>
+    <toasts.ToastList/>
     <tooltips.Tooltips/>
   </main>
 }

@@ -1,5 +1,5 @@
 // Steps and questions that the page tests share.
-import test_tabs { BrowserTab, css, wait }
+import test_tabs { BrowserTab, css, open_tab, wait }
 
 pub fn heading(tab: BrowserTab) -> Text { tab.texts(css(".story h2")).join("") }
 pub fn body(tab: BrowserTab) -> Text { tab.texts(css(".story p")).join("") }
@@ -18,4 +18,17 @@ pub fn pay(tab: BrowserTab, peanuts: Int, cheese: Int = 0) {
 pub fn await_visit(tab: BrowserTab, button: Str = "Watch where she goes") {
   tab.click(button)
   wait(2500ms)
+}
+
+// Paying well for two blue squares sends her after a third, which is Mr. Bell's stamp. That leaves
+// one piece of cheese in the pantry.
+pub fn open_at_theft() -> BrowserTab {
+  tab = open_tab("/")
+  for _ in 0..2 {
+    pay(tab, 3)
+    tab.click("Set it in the mosaic")
+    await_visit(tab)
+  }
+
+  tab
 }

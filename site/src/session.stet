@@ -1,7 +1,9 @@
 // The game that's being played, which the browser keeps between visits.
 import storage
+import widgets/toasts
 import ./rules/food { Food }
 import ./rules/game { Game, Move }
+import ./story
 
 pub const flight_time = 1100ms
 
@@ -16,6 +18,7 @@ pub live now: Game = @saved.value
 pub var saucer = Food {}
 
 pub fn play(move: Move) {
+  if move is :give_back(id) and @now.allows(move) { toasts.show(story.thanks(@now, id)) }
   @saved.change(it => it.play(move))
   if @now.stage is not :bargaining(_, _) { @saucer = Food {} }
 }

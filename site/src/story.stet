@@ -105,3 +105,13 @@ fn night(stock: Goods, is_brood_hungry: Bool) -> Passage {
   worms = if is_brood_hungry { " The magpie won’t come until midday." } else { "" }
   Passage { heading: "Night falls on Rowan Lane", body: "{lane} {breakfast}{worms}" }
 }
+
+// What happens when you give this trinket back.
+pub fn thanks(state: Game, id: Size) -> Text {
+  owner = state.goods.trinkets[id].kind.owner else panic("only what's owned can be given back")
+  if state.goodwill.reward_for(id).cheese > 0 {
+    "{owner.title} is so relieved that you get a piece of cheese."
+  } else {
+    "“Again?” says {owner.title}. There’s no cheese this time."
+  }
+}
