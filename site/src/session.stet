@@ -2,6 +2,7 @@
 import storage
 import widgets/toasts
 import ./rules/food { Food }
+import ./rules/forecast
 import ./rules/game { Game, Move }
 import ./story
 
@@ -16,6 +17,8 @@ pub live now: Game = @saved.value
 
 // The offer that you're putting together. The food stays in the pantry until she accepts it.
 pub var saucer = Food {}
+
+pub live plan = forecast.next_errand(@now, @saucer)
 
 pub fn play(move: Move) {
   if move is :give_back(id) and @now.allows(move) { toasts.show(story.thanks(@now, id)) }

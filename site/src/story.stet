@@ -1,7 +1,10 @@
 // Tells what's happening on the sill.
+import ./rules/forecast { Verdict }
 import ./rules/game { Game }
 import ./rules/goods { Goods }
 import ./rules/neighbors
+import ./rules/tastes { Tastes, first_guess }
+import ./rules/trades { is_generous }
 import ./words { capitalized, peanuts, the }
 
 pub data Passage { heading: Text, body: Text }
@@ -41,16 +44,32 @@ fn arrival(state: Game, id: Size) -> Passage {
     }
   }
 
-  Passage { heading: capitalized(words.a(state.goods.trinkets[id])), body: appraisal(state, id) }
+  Passage {
+    heading: capitalized(words.a(state.goods.trinkets[id])),
+    body: "{appraisal(forecast.verdict(state, id))} {motive(state, id)}",
+  }
 }
 
-fn appraisal(state: Game, id: Size) -> Text {
-  if state.goods.trinkets[id].kind.owner is not none { return "Oh dear. That will be missed." }
-  if state.free_slot(id) is none {
-    "It’s no use for the mosaic."
-  } else {
-    "It would fit your mosaic!"
+table appraisal(verdict: Verdict) -> Str {
+  :piece => "It would fit your mosaic!"
+  :junk  => "It’s no use for the mosaic."
+  :owned => "Oh dear. You’ll have to buy it to give it back."
+}
+
+// Finds the trade of yours that's most to blame for her choice.
+fn motive(state: Game, id: Size) -> Text {
+  if state.unsold.has(id) { return "She has brought it back, and will take any offer." }
+  (beliefs, look) = (Tastes(state.goods.trades), state.goods.trinkets[id].look())
+  if beliefs.expected(look) > first_guess
+      and look.features().max_by(feature => beliefs.worth(feature)) is some(favorite)
+      and state.goods.trades.last_where(
+        past => past.look.has(favorite) and is_generous(past.reward)
+      ) is some(trade) {
+    bought = the(state.goods.trinkets[trade.trinket])
+    return "You taught her to prize {favorite.word()} things when you paid {trade.reward} for {bought}."
   }
+
+  "Nothing that you’ve paid for pointed to a better errand, so she’s trying her luck."
 }
 
 fn holding_out(price: Int) -> Passage {
@@ -77,6 +96,8 @@ fn fate(state: Game, id: Size) -> Text {
   match state.goods.places[id] {
     :home => "{name} is back where it belongs."
     :mosaic(_) => "{name} is in your mosaic."
+    :shelf if forecast.would_steal_again(state, id) =>
+      "If you give it back now, she’ll steal it again."
     else => "{name} is on your shelf."
   }
 }

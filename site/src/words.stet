@@ -1,5 +1,6 @@
 // Names and short phrases that several parts of the page share.
 import ./rules/game { Game }
+import ./rules/tastes { crumbs_per_peanut }
 import ./rules/trinkets { Place, Trinket }
 
 pub type TimeOfDay = morning | midday | afternoon | dusk | night
@@ -45,3 +46,6 @@ pub fn listed(items: [Text]) -> Text {
   if items.size < 2 { return items.join("") }
   "{items[..items.size - 1].join(", ")} and {items[items.size - 1]}"
 }
+
+// Writes a number of crumbs in peanuts, as in "2.75".
+pub fn figure(crumbs: Int) -> Text { (F64(crumbs) / F64(crumbs_per_peanut)).to_fixed(2) }

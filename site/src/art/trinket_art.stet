@@ -1,5 +1,5 @@
 // Drawings of the trinkets. Each is centered on the origin, and is about 24 units across.
-import ../rules/looks { Color, Shape }
+import ../rules/looks { Color, Feature, Shape }
 import ../rules/trinkets { Kind, Trinket }
 
 table outline(kind: Kind) -> Str {
@@ -99,5 +99,20 @@ pub view Blank(color: Color, shape: Shape) {
 pub view Thumbnail(trinket: Trinket) {
   <svg class="thumbnail" viewBox="-14 -14 28 28" aria-hidden="true">
     <Drawing trinket={trinket}/>
+  </svg>
+}
+
+// A sample of one color, shape or shine.
+pub view Swatch(feature: Feature) {
+  <svg class="thumbnail" viewBox="-14 -14 28 28" aria-hidden="true">
+    match feature {
+      :color(color) => <path class="body tint-{color.name}" d="M-10-3Q-9-11 0-9T10-1T3 9T-10-3Z"/>
+      :shape(shape) => <path class="sample" d={outline(example_of(shape))}/>
+      :shine(shine) => {
+        <circle r="10.5" fill="#6f6a62"/>
+        if shine == :glossy { <path class="gloss" d={gloss(:round)}/> }
+        if shine == :sparkly { <g transform="scale(1.4)"><Sparkle/></g> }
+      }
+    }
   </svg>
 }

@@ -47,7 +47,7 @@ pub type Game {
   pub readonly goodwill: Goodwill = Goodwill(),
   pub readonly thefts: Int = 0,
   pub readonly softness: Softness = 0,
-  unsold: List<Size> = [],
+  pub readonly unsold: List<Size> = [],
 }
   // The magpie has the one trinket that she's bringing or selling, and otherwise has none.
   claim every id in 0..@goods.places.size {

@@ -5,6 +5,7 @@ import ../choices { Choice }
 import ../rules/food { Food, cheese_value, saucer_limit }
 import ../session
 import ../story
+import ./lesson { Lesson }
 
 pub view Counter() {
   live passage = story.tell(session.now)
@@ -14,6 +15,7 @@ pub view Counter() {
       <h2>{@passage.heading}</h2>
       <p>{@passage.body}</p>
     </div>
+    <Lesson/>
     <Pantry/>
     <Buttons/>
   </section>

@@ -8,9 +8,15 @@
 .is-roosting .in-air { animation: shown 1.1s }
 .is-roosting .on-foot { animation: hidden 1.1s }
 
+.route { fill: none; stroke: #4a4f5c; stroke-width: 4; stroke-linecap: round; filter: drop-shadow(0 0 1.5px #fff); pointer-events: none }
+.route path { stroke-dasharray: 1 10; animation: march .7s linear infinite }
+.to-piece { stroke: #0d6a48 }
+.to-owned { stroke: #d02f1e }
+
 .wares { transition: transform .35s ease-out }
 .morsel { animation: drop .22s ease-in }
 
 @keyframes shown { from, to { opacity: 1 } }
 @keyframes hidden { from, to { opacity: 0 } }
+@keyframes march { to { stroke-dashoffset: -11 } }
 @keyframes drop { from { transform: translateY(-26px); opacity: 0 } }

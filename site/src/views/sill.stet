@@ -3,6 +3,7 @@ import ../art/birds
 import ../art/food_art { Cheese, Peanut }
 import ../art/layout { Point }
 import ../art/trinket_art { Drawing }
+import ../rules/forecast
 import ../rules/game { Game }
 import ../session
 
@@ -54,6 +55,19 @@ pub view Magpie() {
         </birds.Flying>
       </g>
     </g>
+  </g>
+}
+
+// A dotted line from the magpie to the next thing that she has her eye on.
+pub view Route() {
+  errand = session.plan else return
+  pose = pose_of(session.now)
+  (from_x, from_y) = (F64(pose.at.x) - 40.0 * pose.size, F64(pose.at.y) - 130.0 * pose.size)
+  to = layout.destination(session.now.goods, errand.trinket)
+
+  <g class="route to-{forecast.verdict(session.now, errand.trinket).name}">
+    <path d="M{from_x} {from_y}C{from_x} {from_y - 90.0} {to.x} {to.y - 110} {to.x} {to.y - 25}"/>
+    <circle cx={to.x} cy={to.y} r="24"/>
   </g>
 }
 

@@ -1,0 +1,63 @@
+// Looks ahead for the player: what a trade teaches the magpie, and where it sends her next.
+import ./errands { Errand }
+import ./food { Food, Reward }
+import ./game { Game }
+import ./looks { Feature }
+import ./tastes { Tastes, Worth }
+import ./trades { Trade }
+
+pub data Shift { key feature: Feature, before: Worth, after: Worth }
+
+pub type Verdict = piece | junk | owned
+
+// Her trades as they would be if she accepted what's on the saucer.
+pub fn history_with(state: Game, saucer: Food) -> List<Trade> {
+  var history = state.goods.trades
+  if state.stage is :bargaining(id, _) and Reward.of(saucer.value()) is some(reward) {
+    history.push(Trade { trinket: id, look: state.goods.trinkets[id].look(), reward })
+  }
+
+  history
+}
+
+// The lesson of the trade that's on offer, or of the one that was just made.
+pub fn lesson(state: Game, saucer: Food) -> List<Shift> {
+  past = state.goods.trades
+  (id, earlier_count) = match state.stage {
+    :bargaining(offered, _) => (offered, past.size)
+    :traded(sold) => (sold, past.size - 1)
+    else => return []
+  }
+
+  (before, after) = (Tastes(past[..earlier_count]), Tastes(history_with(state, saucer)))
+  state.goods.trinkets[id].look()
+    .features()
+    .map(feature => Shift { feature, before: before.worth(feature), after: after.worth(feature) })
+}
+
+// There's no telling while she's on an errand, or before any food is on offer.
+pub fn next_errand(state: Game, saucer: Food) -> Errand? {
+  if state.is_won() { return none }
+  match state.stage {
+    :flying_out(_) | :flying_back(_) => none
+    :bargaining(_, _) if saucer.value() == 0 => none
+    else => errands.choose(history_with(state, saucer), state.sightings())
+  }
+}
+
+// A trinket is a piece only if there's a slot left for it after those that are already in hand.
+pub fn verdict(state: Game, id: Size) -> Verdict {
+  stock = state.goods
+  if stock.trinkets[id].kind.owner is not none { return :owned }
+  slots = state.pattern.slots().filter(slot => slot.takes(stock.trinkets[id]))
+  example = slots.first() else return :junk
+  in_hand = stock.find(place => place.is_yours() or place == :magpie)
+  rivals = in_hand.count(other => other != id and example.takes(stock.trinkets[other]))
+  if rivals < slots.size { :piece } else { :junk }
+}
+
+// Whether this would be her very next errand if you gave it back now.
+pub fn would_steal_again(take state: Game, id: Size) -> Bool {
+  state.play(:give_back(id))
+  next_errand(state, Food {})?.trinket == id
+}

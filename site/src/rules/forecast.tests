@@ -1,0 +1,38 @@
+import ./mosaic { Pattern }
+import ./players { Player }
+
+test "if she accepts an offer, she learns and does what was forecast" (
+  player: Player,
+  pattern: Pattern,
+  seed: u16,
+) {
+  set_time_limit(120s)
+  var state = Game(pattern, seed)
+  while state.day < 5 and not state.is_won() {
+    move = players.next_move(player, state)
+    saucer = if move is :offer(payment) { payment } else { Food {} }
+    (shifts, errand) = (lesson(state, saucer), next_errand(state, saucer))
+    state.play(move)
+    if move is :offer(_) and state.stage is :traded(_) {
+      expect lesson(state, Food {}) == shifts
+      expect where_she_goes(state) == errand?.trinket
+    }
+  }
+}
+
+fn where_she_goes(take state: Game) -> Size? {
+  for move in [game.Move.carry_on, :shoo, :sleep] { state.play(move) }
+  state.stage.subject()
+}
+
+test "what's on the sill is called a piece just when it can be set" (pattern: Pattern, seed: u16) {
+  set_time_limit(120s)
+  var state = Game(pattern, seed)
+  while not state.is_won() {
+    if state.stage is :bargaining(id, _) {
+      expect (verdict(state, id) == :piece) == (state.free_slot(id) is not none)
+    }
+
+    state.play(players.next_move(:miser, state))
+  }
+}

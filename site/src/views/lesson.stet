@@ -1,0 +1,57 @@
+// What the trade in hand teaches her, and what she'll fetch because of it.
+import ../art/trinket_art { Swatch, Thumbnail }
+import ../rules/forecast { Shift, Verdict }
+import ../session
+import ../words
+
+pub view Lesson() {
+  live shifts = forecast.lesson(session.now, session.saucer)
+  live is_bargaining = session.now.stage is :bargaining(_, _)
+
+  if @shifts.is_empty() and session.plan is none { return }
+  <div class="lesson">
+    if not @shifts.is_empty() {
+      <ul aria-label="What she thinks these are worth">
+        for shift in @shifts { <Change shift={shift}/> }
+      </ul>
+    }
+    if session.plan is some(errand) {
+      trinket = session.now.goods.trinkets[errand.trinket]
+      <div class="plan">
+        <Thumbnail trinket={trinket}/>
+        <p>
+          <small>
+            if @is_bargaining { "If she accepts, she’ll go after" } else { "Next, she’ll go after" }
+          </small>
+          <strong>{words.a(trinket)}</strong>
+        </p>
+        <VerdictBadge verdict={forecast.verdict(session.now, errand.trinket)}/>
+      </div>
+    } else {
+      <small class="plan">
+        "That’s what she thinks such things are worth, in peanuts. Add food to see what it would teach her."
+      </small>
+    }
+  </div>
+}
+
+view Change(shift: Shift) {
+  <li>
+    <Swatch feature={shift.feature}/>
+    <p>
+      <small>{shift.feature.word()}</small>
+      <span class="figures">
+        {words.figure(shift.before)}
+        if shift.after != shift.before { " → " <b>{words.figure(shift.after)}</b> }
+      </span>
+    </p>
+  </li>
+}
+
+pub view VerdictBadge(verdict: Verdict) {
+  match verdict {
+    :piece => <span class="badge success">"Fits"</span>
+    :junk => <span class="badge">"Junk"</span>
+    :owned => <span class="badge danger">"A neighbor’s"</span>
+  }
+}

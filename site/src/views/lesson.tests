@@ -1,0 +1,35 @@
+import test_tabs { css, open_tab }
+import ../helpers { await_visit, body, heading, open_at_theft, serve }
+
+with test_tabs
+
+test "the forecast follows the saucer, and then comes true" {
+  tab = open_tab("/")
+  expect tab.texts(css(".lesson li small")) == ["blue", "square", "glossy"]
+  expect tab.texts(css(".figures")) == ["2.00", "2.00", "2.00"] and tab.count(css(".route")) == 0
+
+  // For 3, the block on the wall comes to 2.37 - 0.10, and the tile at the pond to 2.50 - 0.40.
+  serve(tab, 3)
+  expect tab.texts(css(".figures"))[0] == "2.00 → 2.50"
+  expect tab.texts(css(".plan strong")) == ["a blue toy block"]
+
+  // For 5, they come to 3.12 - 0.10 and 3.50 - 0.40, so the longer flight is worth it.
+  serve(tab, 2)
+  expect tab.texts(css(".plan strong")) == ["a blue tile"]
+    and tab.texts(css(".plan .badge")) == ["Fits"]
+  expect tab.attribute(css(".route circle"), "cx") == "338"
+
+  tab.click("Offer 5")
+  expect tab.texts(css(".figures"))[2] == "2.00 → 3.50"
+  tab.click("Set it in the mosaic")
+  await_visit(tab)
+  expect heading(tab) == "A blue tile"
+  expect tab.count(css(`.spot[transform^="translate(338 "] .gap`)) == 1
+}
+
+test "a theft is traced back to the trade that taught it" {
+  tab = open_at_theft()
+  expect body(tab).ends_with("to prize blue things when you paid 3 for the blue toy block.")
+  serve(tab, 0, cheese: 1)
+  expect tab.texts(css(".figures")) == ["2.75 → 2.87", "2.75 → 2.87", "2.50 → 2.75"]
+}
