@@ -9,9 +9,11 @@
 
 .tail { transform-origin: 44px -54px; animation: flick 5s ease-in-out infinite }
 .flapping { animation: flap .17s ease-in-out infinite alternate }
+.quivering { transform-origin: 0 -58px; animation: quiver .12s infinite alternate }
 
 /* Whoever draws her can set --head-motion to any of the head's animations, which are in style.css. */
 .head { transform-origin: -30px -108px; animation: var(--head-motion, peer 6s infinite) }
 
 @keyframes flick { 0%, 84%, 100% { transform: none } 90% { transform: rotate(-13deg) } }
+@keyframes quiver { to { transform: rotate(-16deg) } }
 @keyframes flap { to { transform: scaleY(-.7) } }

@@ -1,4 +1,4 @@
-// Drawings of the magpie. She faces left, with her feet at the origin.
+// Drawings of the magpie and her young. Each faces left, with its feet at the origin.
 
 pub view Standing() {
   <path class="legs" d="M-12-34L-8-16-14 0m-14 1h22M12-34L18-16 12 0m-13 2h22"/>
@@ -28,6 +28,24 @@ pub view Flying(children: view()) {
       <path class="wing" d="M-26 4Q-32-24-26-54Q10-62 46-46Q48-18 30 4Z"/>
     </g>
   </g>
+}
+
+pub view Youngster() {
+  <path class="legs" d="M-8-20V0m-11 1h17M12-20V0m-8 1h17"/>
+  <path class="green" d="M26-46L70-58Q78-48 70-42L30-26Z"/>
+  <ellipse class="black" cy="-48" rx="38" ry="35"/>
+  <path class="white" d="M-31-30Q-12-58 8-42T30-26Q0-2-31-30Z"/>
+  <g class="quivering">
+    <path class="wing" d="M0-64Q34-70 50-42Q14-30 0-50Z"/>
+    <path class="white" d="M-4-64Q12-72 24-60Q6-52-4-64Z"/>
+  </g>
+  <path fill="#e9738a" d="M-28-104L-54-116-48-102-60-92-32-86Z"/>
+  <path class="beak" d="M-24-108L-60-122-34-97ZM-34-95L-66-92-32-82Z"/>
+  <circle class="black" cx="-14" cy="-90" r="24"/>
+  <path class="black" d="M-16-112l2-12 4 10 7-9-1 13Z"/>
+  <circle fill="#b9d6ee" cx="-19" cy="-96" r="7"/>
+  <circle class="black" cx="-20" cy="-97" r="5"/>
+  <circle class="white" cx="-22" cy="-99" r="1.8"/>
 }
 
 view Body() {

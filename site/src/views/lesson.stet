@@ -27,6 +27,8 @@ pub view Lesson() {
         </p>
         <VerdictBadge verdict={forecast.verdict(session.now, errand.trinket)}/>
       </div>
+    } else if session.saucer.value() > 0 or not @is_bargaining {
+      <small class="plan">"There’s nothing else for her to fetch just now."</small>
     } else {
       <small class="plan">
         "That’s what she thinks such things are worth, in peanuts. Add food to see what it would teach her."

@@ -13,10 +13,12 @@
 .to-piece { stroke: #0d6a48 }
 .to-owned { stroke: #d02f1e }
 
+.youngster { animation: hop .8s ease-in-out infinite }
 .wares { transition: transform .35s ease-out }
 .morsel { animation: drop .22s ease-in }
 
 @keyframes shown { from, to { opacity: 1 } }
 @keyframes hidden { from, to { opacity: 0 } }
+@keyframes hop { 0%, 50%, 100% { transform: none } 25% { transform: translateY(-12px) } }
 @keyframes march { to { stroke-dashoffset: -11 } }
 @keyframes drop { from { transform: translateY(-26px); opacity: 0 } }

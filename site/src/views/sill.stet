@@ -71,6 +71,16 @@ pub view Route() {
   </g>
 }
 
+pub view Beggars() {
+  :begging(count) = session.now.stage else return
+
+  for i in 0..count {
+    <g transform="translate({510 + i * 135} {620 - i % 2 * 6})">
+      <g class="youngster" style.animation-delay="{i * -270}ms"><birds.Youngster/></g>
+    </g>
+  }
+}
+
 pub view Wares() {
   if session.now.stage is :bargaining(id, refused) {
     // When she holds out, she drags the trinket toward her.

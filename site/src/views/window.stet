@@ -28,6 +28,7 @@ pub view WindowView() {
     <landscape.Sill/>
     <sill.Saucer/>
     <sill.Wares/>
+    <sill.Beggars/>
     <sill.Route/>
     <sill.Magpie/>
   </svg>

@@ -1,0 +1,57 @@
+import test_tabs { BrowserTab, css }
+import ../helpers { await_visit, body, heading, open_at_theft, pantry, pay, serve }
+
+with test_tabs
+
+// After three trades at 3 each, all that's left in the pantry is Mr. Bell's cheese.
+fn open_at_dusk() -> BrowserTab {
+  tab = open_at_theft()
+  pay(tab, 0, cheese: 1)
+  for button in ["Give it back to Mr. Bell", "Call it a day"] { tab.click(button) }
+  tab
+}
+
+// She expects 2.77 for the second tile, and with a nerve of 3 she asks three fifths of that.
+fn open_at_standoff() -> BrowserTab {
+  tab = open_at_dusk()
+  tab.click("Shoo")
+  await_visit(tab, button: "Go to bed")
+  pay(tab, 1)
+  tab
+}
+
+test "a generous day brings a youngster, who'll take cheese when there are no peanuts" {
+  tab = open_at_dusk()
+  expect heading(tab) == "She has sent a youngster" and tab.count(css(".youngster")) == 1
+  tab.click("Give some cheese")
+  expect pantry(tab) == ["worth 1 · 0 left", "worth 3 · 0 left"]
+    and tab.count(css(".youngster")) == 0
+  tab.click("Go to bed")
+  expect tab.texts(css(".date")) == ["Day 2, morning"]
+}
+
+test "after you shoo the youngster, she doesn't come until midday" {
+  tab = open_at_dusk()
+  tab.click("Shoo")
+  expect body(tab).ends_with("The magpie won’t come until midday.")
+  tab.click("Go to bed")
+  expect tab.texts(css(".date")) == ["Day 2, midday"]
+}
+
+test "when she holds out, no food moves until you raise your offer" {
+  tab = open_at_standoff()
+  expect heading(tab) == "She’s holding out for 2" and tab.count(css(".shelf .trinket")) == 0
+  tab.reload()
+  expect heading(tab) == "She’s holding out for 2" and pantry(tab)[0] == "worth 1 · 6 left"
+
+  serve(tab, 2)
+  tab.click("Raise to 2")
+  expect body(tab).contains("Holding out worked") and tab.count(css(".shelf .trinket")) == 1
+  expect pantry(tab)[0] == "worth 1 · 4 left"
+}
+
+test "she comes down by one peanut if you stand firm" {
+  tab = open_at_standoff()
+  tab.click("Stand firm at 1")
+  expect body(tab).contains("lost some nerve") and pantry(tab)[0] == "worth 1 · 5 left"
+}
