@@ -3,6 +3,7 @@ import widgets/tooltips
 import ./session
 import ./views/counter { Counter }
 import ./views/neighborhood { Neighborhood }
+import ./views/notebook { Notebook }
 import ./views/plaque { Plaque }
 import ./views/shelf { Shelf }
 import ./views/window { WindowView }
@@ -23,6 +24,7 @@ view Page() {
       <Counter/>
       <Plaque/>
     </div>
+    <Notebook/>
     <toasts.ToastList/>
     <tooltips.Tooltips/>
   </main>

@@ -6,8 +6,9 @@ import ./trades { Trade }
 // Beliefs and efforts are counted in crumbs, so that they stay whole numbers.
 pub const crumbs_per_peanut = 100
 pub const first_guess = 2 * crumbs_per_peanut
+pub const top_worth = saucer_limit * crumbs_per_peanut
 
-pub type Worth = Int where crumbs_per_peanut <= it <= saucer_limit * crumbs_per_peanut
+pub type Worth = Int where crumbs_per_peanut <= it <= top_worth
 
 pub type Tastes { learned: Map<Feature, Worth> = Map() }
 

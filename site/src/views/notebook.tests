@@ -1,0 +1,46 @@
+import test_tabs { BrowserTab, css, open_tab }
+import ../helpers { open_at_theft, pay }
+
+with test_tabs
+
+fn rows(tab: BrowserTab) -> List<Text> {
+  tab.texts(css("tbody tr:has(.name) > *")).chunks(4).map(cells => cells.join(" | "))
+}
+
+test "the bars show what two trades have taught her" {
+  // She has had 3 for a blue, square, glossy tile, and 3 for a blue, square, dull block.
+  tab = open_at_theft()
+  for (feature, worth) in [
+    ("blue", "2.75"), ("square", "2.75"), ("glossy", "2.50"), ("red", "2.00"),
+  ] {
+    expect tab.texts(css(".taste-{feature} b")) == [worth]
+    expect tab.attribute(css(".taste-{feature} .bar rect"), "width") == worth.replace(".", "")
+  }
+
+  expect tab.texts(css(".habits h3")) == ["Nerve: 2 of 6", "Beggars at dusk: 0"]
+}
+
+test "her shortlist weighs each reward against its flight" {
+  // Paying 4 for the tile raises blue, square and glossy to 3.
+  tab = open_tab("/")
+  pay(tab, 4)
+  expect rows(tab)[..4] == [
+    "A blue toy block | 2.75 | 0.10 | 2.65",
+    "A blue tile | 3.00 | 0.40 | 2.60",
+    "Mr. Bell’s blue stamp | 2.75 | 0.30 | 2.45",
+    "A blue toy block | 2.75 | 0.50 | 2.25",
+  ]
+}
+
+test "past trades are listed with the latest first" {
+  tab = open_at_theft()
+  tab.click("Past trades")
+  expect rows(tab)
+    == ["2 | A blue toy block | First offer | 3", "1 | A blue tile | First offer | 3"]
+}
+
+test "there are no past trades at first" {
+  tab = open_tab("/")
+  tab.click("Past trades")
+  expect tab.is_visible("You haven’t traded with her yet.")
+}

@@ -1,0 +1,111 @@
+// The notebook's two tables.
+import fields
+import extra/data_table { column }
+import ../art/trinket_art { Thumbnail }
+import ../rules/errands
+import ../rules/trades { Haggle }
+import ../session
+import ../words
+
+const shortlist_size = 6
+
+data Prospect { trinket: Int, expected: Int, effort: Int, gain: Int }
+data Entry { number: Int, trinket: Int, paid: Int, haggle: Text }
+
+Prospect is fields.Fields
+Entry is fields.Fields
+
+fn prospects() -> List<Prospect> {
+  var best = errands.rank(session.now.goods.trades, session.now.sightings())
+  best.truncate(shortlist_size)
+  best.map(errand => Prospect {
+    trinket: errand.trinket,
+    expected: errand.expected,
+    effort: errand.effort,
+    gain: errand.gain(),
+  })
+}
+
+pub view Shortlist() {
+  live columns = [
+    column("trinket", "Trinket", sortable: false),
+    column("expected", "Expects", numeric: true),
+    column("effort", "Effort", numeric: true),
+    column("gain", "Gain", numeric: true),
+  ]
+  live table = data_table.table(prospects(), row => "{row.trinket}", @columns)
+
+  <p class="muted">
+    "She expects the average of color, shape and shine, counting color twice. She takes off the "
+    "effort of the flight, and goes for the best gain."
+  </p>
+  <data_table.Table
+    table={@table}
+    label="Her shortlist"
+    empty="There’s nothing for her to fetch."
+    cards={false}
+  >
+    view cell(row, field) {
+      match field {
+        "trinket" => <Name id={row.trinket}/>
+        "expected" => "{words.figure(row.expected)}"
+        "effort" => "{words.figure(row.effort)}"
+        else => <b>{words.figure(row.gain)}</b>
+      }
+    }
+  </data_table.Table>
+}
+
+table remark(haggle: Haggle) -> Str {
+  :first_offer => "First offer"
+  :raised      => "You raised"
+  :stood_firm  => "You stood firm"
+}
+
+fn entries() -> List<Entry> {
+  var rows = List<Entry>()
+  for index, trade in session.now.goods.trades {
+    rows.push(Entry {
+      number: index + 1,
+      trinket: trade.trinket,
+      paid: trade.reward,
+      haggle: remark(trade.haggle),
+    })
+  }
+
+  rows
+}
+
+pub view Ledger() {
+  live columns = [
+    column("number", "No."),
+    column("trinket", "Trinket", sortable: false),
+    column("haggle", "How"),
+    column("paid", "Paid", numeric: true),
+  ]
+  live table = data_table.table(
+    entries(),
+    row => "{row.number}",
+    @columns,
+    default_sort: "-number",
+    is_paged: false,
+  )
+
+  <data_table.Table
+    table={@table}
+    label="Past trades"
+    empty="You haven’t traded with her yet."
+    cards={false}
+    style.max-height="22rem"
+  >
+    view cell(row, field) {
+      if field == "trinket" { <Name id={row.trinket}/> } else { {@table.cell_text(row, field)} }
+    }
+  </data_table.Table>
+}
+
+view Name(id: Int) {
+  trinket = session.now.goods.trinkets[id]
+
+  <span class="name"><Thumbnail trinket={trinket}/>{words.capitalized(words.a(trinket))}</span>
+}
