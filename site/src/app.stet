@@ -3,17 +3,23 @@ import widgets/tooltips
 import ./session
 import ./views/counter { Counter }
 import ./views/neighborhood { Neighborhood }
+import ./views/new_game { NewGame }
 import ./views/notebook { Notebook }
 import ./views/plaque { Plaque }
+import ./views/prizes { Standings }
 import ./views/shelf { Shelf }
 import ./views/window { WindowView }
 import ./words
 
 view Page() {
+  var is_choosing = false
+
   <main>
     <header>
       <h1>"Trading With a Magpie"</h1>
       <p class="date">"Day {session.now.day}, {words.time_of_day(session.now).name}"</p>
+      <Standings/>
+      <button class="ghost" on.click={@is_choosing = true}>"New mosaic"</button>
     </header>
     <div class="outside">
       <WindowView/>
@@ -21,10 +27,11 @@ view Page() {
       <Neighborhood/>
     </div>
     <div class="inside">
-      <Counter/>
+      <Counter on.restart={@is_choosing = true}/>
       <Plaque/>
     </div>
     <Notebook/>
+    if @is_choosing { <NewGame on.close={@is_choosing = false}/> }
     <toasts.ToastList/>
     <tooltips.Tooltips/>
   </main>

@@ -4,6 +4,7 @@ import widgets/toasts
 import ./rules/food { Food }
 import ./rules/forecast
 import ./rules/game { Game, Move }
+import ./rules/mosaic { Pattern }
 import ./story
 
 pub const flight_time = 1100ms
@@ -24,6 +25,11 @@ pub fn play(move: Move) {
   if move is :give_back(id) and @now.allows(move) { toasts.show(story.thanks(@now, id)) }
   @saved.change(it => it.play(move))
   if @now.stage is not :bargaining(_, _) { @saucer = Food {} }
+}
+
+pub fn start(pattern: Pattern) {
+  @saved.set(Game(pattern, Random.below(1_000_000)))
+  @saucer = Food {}
 }
 
 pub fn can_add(morsel: Food) -> Bool { @now.allows(:offer(@saucer.plus(morsel))) }

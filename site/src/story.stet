@@ -10,6 +10,7 @@ import ./words { capitalized, peanuts, the }
 pub data Passage { heading: Text, body: Text }
 
 pub fn tell(state: Game) -> Passage {
+  if state.is_won() { return ending(state) }
   match state.stage {
     :flying_out(id) => setting_off(state, id)
     :flying_back(id) => Passage {
@@ -125,6 +126,20 @@ fn night(stock: Goods, is_brood_hungry: Bool) -> Passage {
   breakfast = "You’ll have {peanuts(neighbors.morning_food(stock).peanuts)} more in the morning."
   worms = if is_brood_hungry { " The magpie won’t come until midday." } else { "" }
   Passage { heading: "Night falls on Rowan Lane", body: "{lane} {breakfast}{worms}" }
+}
+
+fn ending(state: Game) -> Passage {
+  crimes = match state.thefts {
+    0 => "She never stole a thing."
+    1 => "She stole just once, and you put it right."
+    else => "She stole {state.thefts} times, and you put it all right."
+  }
+
+  Passage {
+    heading: "The {state.pattern.name} is finished",
+    body: "It took {state.day} days and {state.goods.trades.size} trades. {crimes} "
+      + "She still comes by each morning, to look at her work.",
+  }
 }
 
 // What happens when you give this trinket back.

@@ -6,8 +6,9 @@ import ../rules/food { Food, cheese_value, saucer_limit }
 import ../session
 import ../story
 import ./lesson { Lesson }
+import ./prizes { Awards }
 
-pub view Counter() {
+pub view Counter(on.restart) {
   live passage = story.tell(session.now)
 
   <section class="counter sheet" aria-label="On the sill">
@@ -15,9 +16,18 @@ pub view Counter() {
       <h2>{@passage.heading}</h2>
       <p>{@passage.body}</p>
     </div>
-    <Lesson/>
-    <Pantry/>
-    <Buttons/>
+    if session.now.is_won() {
+      <Awards/>
+      <div class="buttons">
+        <button class="primary" autofocus on.click={if event.click_count < 2 { on.restart() }}>
+          "Start another mosaic"
+        </button>
+      </div>
+    } else {
+      <Lesson/>
+      <Pantry/>
+      <Buttons/>
+    }
   </section>
 }
 

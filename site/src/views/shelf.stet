@@ -22,6 +22,7 @@ view Item(id: Size) {
 
   if choices.use_for(session.now, id) is some(choice) {
     <button
+      id="shelved-{id}"
       class="item"
       aria-label="{name}: {choice.label}"
       data-tip="{name}: {choice.label}"

@@ -13,6 +13,7 @@ data Pose { at: Point, size: F64, faces_right: Bool = false, manner: Manner }
 type Manner = flying | waiting | sulking | eating | roosting
 
 fn pose_of(state: Game) -> Pose {
+  if state.is_won() { return on_sill(:waiting) }
   match state.stage {
     :flying_out(id) => hovering_by(layout.destination(state.goods, id))
     :flying_back(id) => {
