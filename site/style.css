@@ -18,7 +18,12 @@ html, body { background: var(--paper) }
 h1, h2, h3, p { margin: 0 }
 h2, h3 { font-family: var(--font-heading) }
 
-.sheet { padding: .9rem 1rem; border: 1px solid var(--rule); border-radius: 14px; background: var(--sheet) }
+.sheet { padding: .9rem 1rem; border: 1px solid var(--rule); border-radius: 14px; background: var(--sheet); --background: var(--sheet) }
+dialog { width: 36rem; background: var(--sheet) }
+dialog h2 { font-size: 1.5rem }
+
+/* Notices go over the sky, where they cover nothing that matters. */
+.toasts { --toasts-inset: 4.5rem auto auto 1rem }
 
 .tint-blue { --tint: #3574cf; --tint-light: #b5d5fa; --tint-dark: #1b3f7c }
 .tint-green { --tint: #23a065; --tint-light: #a6e8bf; --tint-dark: #115536 }

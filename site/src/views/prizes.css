@@ -1,4 +1,7 @@
 ul, li { margin: 0; padding: 0 }
+.tails { fill: var(--tint-dark) }
+.frill { fill: var(--tint) }
+.boss { fill: var(--tint-light); stroke: #fff; stroke-width: .8 }
 .lost svg { filter: grayscale(1); opacity: .3 }
 
 .standings { display: flex; flex-wrap: wrap; gap: 0 .8rem; font-size: .85rem; --thumbnail: 1.5rem }

@@ -4,8 +4,8 @@ import ../rules/rosettes { Rosette, fair_day, theft_allowance }
 import ../session
 
 table title(rosette: Rosette) -> Str {
-  :punctual   => "In time for the fair"
-  :honest     => "Mostly honest bird"
+  :punctual   => "Ready for the fair"
+  :honest     => "Mostly honest"
   :neighborly => "Good neighbor"
 }
 

@@ -28,7 +28,7 @@ fn prospects() -> List<Prospect> {
 
 pub view Shortlist() {
   live columns = [
-    column("trinket", "Trinket", sortable: false),
+    column("name", "Trinket", has_data: false),
     column("expected", "Expects", numeric: true),
     column("effort", "Effort", numeric: true),
     column("gain", "Gain", numeric: true),
@@ -47,7 +47,7 @@ pub view Shortlist() {
   >
     view cell(row, field) {
       match field {
-        "trinket" => <Name id={row.trinket}/>
+        "name" => <Name id={row.trinket}/>
         "expected" => "{words.figure(row.expected)}"
         "effort" => "{words.figure(row.effort)}"
         else => <b>{words.figure(row.gain)}</b>
@@ -79,7 +79,7 @@ fn entries() -> List<Entry> {
 pub view Ledger() {
   live columns = [
     column("number", "No."),
-    column("trinket", "Trinket", sortable: false),
+    column("name", "Trinket", has_data: false),
     column("haggle", "How"),
     column("paid", "Paid", numeric: true),
   ]
@@ -99,7 +99,7 @@ pub view Ledger() {
     style.max-height="22rem"
   >
     view cell(row, field) {
-      if field == "trinket" { <Name id={row.trinket}/> } else { {@table.cell_text(row, field)} }
+      if field == "name" { <Name id={row.trinket}/> } else { {@table.cell_text(row, field)} }
     }
   </data_table.Table>
 }
