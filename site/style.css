@@ -20,7 +20,7 @@ h2, h3 { font-family: var(--font-heading) }
 
 .sheet { padding: .9rem 1rem; border: 1px solid var(--rule); border-radius: 14px; background: var(--sheet); --background: var(--sheet) }
 dialog { width: 36rem; background: var(--sheet) }
-dialog h2 { font-size: 1.5rem }
+dialog h2 { font-size: 1.5rem; outline: none }
 
 /* Notices go over the sky, where they cover nothing that matters. */
 .toasts { --toasts-inset: 4.5rem auto auto 1rem }

@@ -8,6 +8,8 @@ import ../story
 import ./lesson { Lesson }
 import ./prizes { Awards }
 
+const double_click_ms = 300.0
+
 pub view Counter(on.restart) {
   live passage = story.tell(session.now)
 
@@ -77,13 +79,17 @@ view Jar(name: Str, morsel: Food, stock: Int, served: Int, children: view()) {
 }
 
 view Buttons() {
+  var last_press_ms = 0.0
   live main = choices.main_choice(session.now, session.saucer)
   live is_ready = @main is some(choice) and session.now.allows(choice.move)
 
   // The buttons change as soon as they're pressed, so the second half of a double click would make
   // a choice that you hadn't seen.
   fn press(choice: Choice?, event: PointerEvent) {
-    if choice is some(chosen) and event.click_count < 2 { session.play(chosen.move) }
+    if event.click_count > 1 and event.time_stamp - @last_press_ms < double_click_ms { return }
+    @last_press_ms = event.time_stamp
+    if choice is some(chosen) { session.play(chosen.move) }
+    Window.focus("main-choice")
   }
 
   <div class="buttons">

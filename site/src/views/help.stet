@@ -1,0 +1,31 @@
+import widgets/dialog
+import widgets/shortcuts
+import ../keys
+import ../rules/food { saucer_limit }
+import ../rules/rosettes { fair_day, theft_allowance }
+
+pub view Help(on.close) {
+  <dialog.Dialog aria-label="How to play" on.close={on.close()}>
+    <div class="stack">
+      <h2 tabindex="-1" autofocus>"How to play"</h2>
+      <p>
+        <b>"Finish the mosaic with nobody missing anything. "</b>
+        "For all three rosettes, do it by day {fair_day}, with {theft_allowance} thefts or fewer, "
+        "and without losing a heart."
+      </p>
+      <p>
+        <b>"Every price is a lesson. "</b>
+        "The magpie runs three errands a day. Pay more than she expects, and she’ll look for more "
+        "things of that color, shape and shine. Pay less, and she’ll lose interest. The saucer "
+        "holds {saucer_limit} peanuts’ worth."
+      </p>
+      <p>
+        <b>"She doesn’t know what stealing is. "</b>
+        "Get the neighbors their things back before bed. They’ll watch them more closely after "
+        "that, which makes each one more effort to steal."
+      </p>
+      <shortcuts.Sheet commands={keys.commands}/>
+      <button class="primary" on.click={on.close()}>"Back to the sill"</button>
+    </div>
+  </dialog.Dialog>
+}
