@@ -1,3 +1,4 @@
+import extra/zoomable { Zoomable }
 import widgets/toasts
 import widgets/tooltips
 import ./keys
@@ -28,7 +29,9 @@ view Page() {
       </div>
     </header>
     <div class="outside">
-      <WindowView/>
+      <div class="window">
+        <Zoomable label="The view from your window" most={3.0}><WindowView/></Zoomable>
+      </div>
       <Shelf/>
       <Neighborhood/>
     </div>

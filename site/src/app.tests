@@ -78,3 +78,13 @@ test "the keys do nothing while the help is open" {
   tab.click("Back to the sill")
   expect pantry(tab)[0] == "worth 1 · 6 left"
 }
+
+test "the page fits a narrow screen, with the buttons just below the window" {
+  tab = open_tab("/")
+  tab.resize(each(360, 390, 900), 800)
+  tab.click("Add peanut")
+  expect not tab.overflows_horizontally(css("html"))
+  expect not tab.overflows_horizontally(css(".jar-peanut"))
+  button = tab.bounding_box("Offer 1")
+  expect button.y + button.height <= 800.0
+}

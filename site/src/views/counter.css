@@ -16,3 +16,9 @@
 .buttons { display: flex; gap: .5rem }
 .buttons button { height: 2.75rem }
 .buttons .primary { flex: 1; font-size: 1rem }
+
+@media (max-width: 24rem) {
+  .counter { padding-inline: .6rem; --thumbnail: 1.25rem }
+  .jar .add { min-width: 0 }
+  .jar span { white-space: normal }
+}

@@ -1,6 +1,6 @@
-.neighborhood { flex: 1; display: grid; grid-template-columns: repeat(auto-fit, minmax(10.5rem, 1fr)); gap: .75rem }
+.neighborhood { flex: 1; display: flex; flex-wrap: wrap; gap: .75rem }
 
-article { display: grid; align-content: start; gap: .3rem; padding: .6rem .75rem; transition: border-color .4s }
+article { flex: 1 1 10.5rem; display: grid; align-content: start; gap: .3rem; padding: .6rem .75rem; transition: border-color .4s }
 .worried { border-color: var(--bad) }
 .who { display: flex; align-items: center; gap: .6rem; --thumbnail: 2.9rem }
 q { font: italic 1rem / 1.25 var(--font-heading) }
