@@ -24,7 +24,6 @@ view Cottage() {
   />
   <path d="M152 402H208L214 426H146Z" fill="#d8cbb4"/>
   for x in [100, 224] {
-    <Pane x={x} y={334} width={36} height={40}/>
     <rect x={x - 5} y="375" width="46" height="10" rx="2" fill="#fff7e8"/>
     <path d="M{x - 10} 404a11 11 0 0 1 14-12a14 11 0 0 1 28 0a11 11 0 0 1 14 12Z" fill="#5f9560"/>
   }
@@ -46,8 +45,6 @@ view Cafe() {
   >
     "CAFÉ LUIS"
   </text>
-  <Pane x={414} y={338} width={52} height={40}/>
-  <Pane x={530} y={338} width={52} height={40}/>
   <rect x="480" y="334" width="36" height="68" fill="#8a4b3a"/>
   for i in 0..10 {
     <path
@@ -83,15 +80,20 @@ view Shed() {
     stroke="#f3e6cc"
     stroke-width="3"
   />
-  <Pane x={856} y={336} width={32} height={28}/>
   <path d="M856 403H914M864 403V420M906 403V420" stroke="#8a6542" stroke-width="6"/>
   <path d="M938 392V436" stroke="#8a6542" stroke-width="5"/>
   <path d="M921 394V382q0-8 8-8h18q8 0 8 8v12Z" fill="#69798c"/>
 }
 
-view Pane(x: Int, y: Int, width: Int, height: Int) {
+// Each is the left, top, width and height of a window.
+const panes = [(100, 334, 36, 40), (224, 334, 36, 40), (414, 346, 52, 34), (530, 346, 52, 34), (856, 336, 32, 28)]
+
+// These are drawn apart from their walls, so that they can shine through the dark.
+pub view Windows() {
   <g stroke="#fff7e8" stroke-width="3">
-    <rect class="pane" x={x} y={y} width={width} height={height}/>
-    <path d="M{x} {y + height / 3}h{width}" stroke-width="2"/>
+    for i, (x, y, width, height) in panes key i {
+      <rect class="pane" x={x} y={y} width={width} height={height}/>
+      <path d="M{x} {y + height / 3}h{width}" stroke-width="2"/>
+    }
   </g>
 }

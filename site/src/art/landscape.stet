@@ -7,17 +7,20 @@ pub view Sky() {
     <stop class="horizon" offset="1"/>
   </linearGradient>
   <rect width={width} height="180" fill="url(#sky)"/>
-  <g class="stars" fill="#fff6d8">
-    for i in 0..28 {
-      <circle cx={30 + i * 347 % 950} cy={24 + i * i * 13 % 90} r={1 + i % 2}/>
-    }
-    <path d="M250 38a26 26 0 1 0 24 38a22 22 0 0 1-24-38Z"/>
-  </g>
   <g class="sun" fill="#fff1b8"><circle r="46" opacity=".35"/><circle r="29"/></g>
   <g class="clouds" fill="#fff">
     <path d="M250 78a16 16 0 0 1 20-20a24 24 0 0 1 46-4a17 17 0 0 1 26 24Z"/>
     <path d="M470 56a12 12 0 0 1 16-14a18 18 0 0 1 34 0a11 11 0 0 1 16 14Z"/>
     <path d="M742 64a11 11 0 0 1 14-14a16 16 0 0 1 30 0a10 10 0 0 1 14 14Z"/>
+  </g>
+}
+
+pub view Stars() {
+  <g class="stars" fill="#fff6d8">
+    for i in 0..22 {
+      <circle cx={30 + i * 197 % 560} cy={24 + i * i * 13 % 72} r={1 + i % 2}/>
+    }
+    <path d="M250 38a26 26 0 1 0 24 38a22 22 0 0 1-24-38Z"/>
   </g>
 }
 

@@ -6,7 +6,7 @@ path { fill-rule: evenodd; stroke-linecap: round; stroke-linejoin: round }
 .dust { fill: #8d8069; opacity: .16 }
 .gloss { fill: none; stroke: #fff; stroke-width: 1.6; opacity: .9 }
 .sample { fill: none; stroke: currentColor; stroke-width: 1.6 }
-.gap { fill: #3b2f2226; stroke: #3b2f22; stroke-width: 1; stroke-dasharray: 2 2.2; opacity: .7 }
+.gap { fill: #3b2f2226; stroke: var(--gap-color, #3b2f22); stroke-width: 1; stroke-dasharray: 2 2.2; opacity: .7 }
 
 .blank {
   fill: color-mix(in srgb, var(--tint) var(--blank-strength, 30%), #efe7d6);

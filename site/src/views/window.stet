@@ -1,5 +1,5 @@
 // The view from the window, with every trinket that's out of doors.
-import ../art/houses { Houses }
+import ../art/houses { Houses, Windows }
 import ../art/landscape
 import ../art/layout
 import ../art/trinket_art { Drawing, Gap }
@@ -16,11 +16,12 @@ pub view WindowView() {
     aria-label="Rowan Lane, seen from your window"
   >
     <landscape.Sky/>
-    <g class="outdoors">
-      <landscape.Hills/>
-      <Houses/>
-      <landscape.LaneAndWall/>
-    </g>
+    <landscape.Hills/>
+    <Houses/>
+    <landscape.LaneAndWall/>
+    <rect class="darkness" width={layout.width} height={layout.height}/>
+    <landscape.Stars/>
+    <Windows/>
     for id, trinket in session.now.goods.trinkets key id {
       <Spot id={id} trinket={trinket} place={session.now.goods.places[id]}/>
     }
