@@ -88,3 +88,19 @@ test "the page fits a narrow screen, with the buttons just below the window" {
   button = tab.bounding_box("Offer 1")
   expect button.y + button.height <= 800.0
 }
+
+test "a damaged save starts a new game" {
+  tab = open_tab("/")
+  tab.click("Wave her off")
+  saved = tab.stored(:local, "magpie") else panic("the game should have been saved")
+
+  // The second of these puts things on the shelf that were never paid for.
+  tab.store(:local, "magpie", each("nonsense", saved.replace(`"home"`, `"shelf"`)))
+  tab.reload()
+  expect heading(tab) == "A blue tile on your sill"
+}
+
+test "clicking at random never breaks the page" {
+  set_time_limit(120s)
+  open_tab("/").run_random_steps(80)
+}

@@ -10,6 +10,14 @@ pub data Choice { label: Text, move: Move }
 pub fn main_choice(state: Game, saucer: Food) -> Choice? {
   match state.stage {
     :flying_out(_) | :flying_back(_) => none
+    :bargaining(_, _) if state.goods.pantry.value() == 0 => Choice {
+      label: "The pantry is bare",
+      move: :offer(saucer),
+    }
+    :begging(_) if not state.allows(:feed) => Choice {
+      label: "You haven’t enough food",
+      move: :feed,
+    }
     :bargaining(_, refused) => Choice {
       label: offer_label(saucer.value(), refused),
       move: :offer(saucer),
@@ -26,6 +34,7 @@ pub fn other_choice(state: Game) -> Choice? {
     :bargaining(_, _) => Choice { label: "Wave her off", move: :wave_off }
     :traded(id) if state.allows(:give_back(id)) => Choice { label: "Later", move: :carry_on }
     :begging(_) => Choice { label: "Shoo", move: :shoo }
+    :night(_) => last_return(state)
     else => none
   }
 }
@@ -39,6 +48,12 @@ pub fn use_for(state: Game, id: Size) -> Choice? {
   if not state.allows(:give_back(id)) { return none }
   owner = try state.goods.trinkets[id].kind.owner
   Choice { label: "Give it back to {owner.title}", move: :give_back(id) }
+}
+
+// Bedtime is the last chance to give something back before it costs a heart.
+fn last_return(state: Game) -> Choice? {
+  id = try state.goods.at(:shelf).first_where(kept => state.allows(:give_back(kept)))
+  use_for(state, id)
 }
 
 fn offer_label(value: Int, refused: Int?) -> Text {

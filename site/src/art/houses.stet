@@ -86,7 +86,10 @@ view Shed() {
 }
 
 // Each is the left, top, width and height of a window.
-const panes = [(100, 334, 36, 40), (224, 334, 36, 40), (414, 346, 52, 34), (530, 346, 52, 34), (856, 336, 32, 28)]
+const panes = [
+  (100, 334, 36, 40), (224, 334, 36, 40), (414, 346, 52, 34), (530, 346, 52, 34),
+  (856, 336, 32, 28),
+]
 
 // These are drawn apart from their walls, so that they can shine through the dark.
 pub view Windows() {

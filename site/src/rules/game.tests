@@ -110,3 +110,15 @@ test "shooing the youngsters stops the begging, and costs the morning's errand" 
   game.play(:sleep)
   expect game.softness == 0 and game.errands_today == 2
 }
+
+test "a last offer that's too low loses the trinket, but no food" {
+  var game = after([])
+  game.goods.stock(Food { peanuts: 30 })
+  for _ in 0..2 {
+    for move in [Move.offer(Food { peanuts: 9 })] + next_visit { game.play(move) }
+  }
+
+  (id, pantry) = (game.stage.held() else panic("she should be on the sill"), game.goods.pantry)
+  for move in [one_peanut, one_peanut] { game.play(move) }
+  expect game.goods.places[id] == :nest(1) and game.goods.pantry == pantry
+}

@@ -83,3 +83,18 @@ test "teaching her is quicker than paying one price for everything, and she stea
     expect taught.sum(state => state.thefts) < untaught.sum(state => state.thefts)
   }
 }
+
+test "a game can still be won after any muddle" (pattern: Pattern, seed: u16, bids: List<u8>) {
+  set_time_limit(120s)
+  var state = Game(pattern, seed)
+  for bid in bids {
+    state.play(offer(state, bid % 10))
+    for move in [Move.wave_off, :carry_on, :feed, :shoo, :sleep, :pick_up, :land] {
+      state.play(move)
+    }
+  }
+
+  last_day = state.day + 60
+  while not state.is_won() and state.day < last_day { state.play(next_move(:teacher, state)) }
+  expect state.is_won()
+}

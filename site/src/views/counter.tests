@@ -1,4 +1,4 @@
-import test_tabs { BrowserTab, css }
+import test_tabs { BrowserTab, css, open_tab }
 import ../helpers { await_visit, body, heading, open_at_theft, pantry, pay, serve }
 
 with test_tabs
@@ -54,4 +54,28 @@ test "she comes down by one peanut if you stand firm" {
   tab = open_at_standoff()
   tab.click("Stand firm at 1")
   expect body(tab).contains("lost some nerve") and pantry(tab)[0] == "worth 1 · 5 left"
+}
+
+test "with a bare pantry you can only wave her off, and she'll take a peanut for it tomorrow" {
+  tab = open_tab("/")
+  pay(tab, 6, cheese: 1)
+  tab.click("Set it in the mosaic")
+  for _ in 0..2 {
+    await_visit(tab)
+    expect tab.is_disabled("The pantry is bare")
+    tab.click("Wave her off")
+  }
+
+  tab.click("Call it a day")
+  await_visit(tab, button: "Go to bed")
+  expect heading(tab) == "A blue tile" and body(tab).ends_with("will take any offer.")
+  pay(tab, 1)
+  expect heading(tab) == "It’s a deal"
+}
+
+test "a youngster can't be fed from a bare pantry" {
+  tab = open_at_theft()
+  pay(tab, 0, cheese: 1)
+  tab.click("Later")
+  expect tab.is_disabled("You haven’t enough food")
 }

@@ -32,9 +32,10 @@ test "keeping the stamp overnight costs one of Mr. Bell's hearts, and his peanut
 }
 
 test "the stamp can still be given back from the shelf at night" {
+  give_back = each("Blue stamp: Give it back to Mr. Bell", "Give it back to Mr. Bell")
   tab = open_at_theft()
   pay(tab, 0, cheese: 1)
-  for button in ["Later", "Shoo", "Blue stamp: Give it back to Mr. Bell"] { tab.click(button) }
+  for button in ["Later", "Shoo", give_back] { tab.click(button) }
   expect body(tab).starts_with("Nobody is missing a thing.")
 
   tab.click("Go to bed")
