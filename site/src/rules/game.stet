@@ -123,6 +123,7 @@ pub fn Game.play(edit self, move: Move) {
         and @goods.pantry.peanuts == old @goods.pantry.peanuts - payment.peanuts
         and @goods.pantry.cheese == old @goods.pantry.cheese - payment.cheese
         and @goods.trades.size == old @goods.trades.size + 1
+        and @goods.trades.last()?.look == @goods.trinkets[id].look()
         and @goods.trades.last()?.reward == payment.value()
     } else {
       not @goods.places[id].is_yours()
@@ -131,10 +132,13 @@ pub fn Game.play(edit self, move: Move) {
     }
   }
 
-  // Whenever she sets off, it's on the errand that she chooses from her trades and what she can
-  // see.
-  claim if move == :carry_on and (old self).allows(move) and @stage is :flying_out(id) {
-    errands.choose(old @goods.trades, (old self).sightings())?.trinket == id
+  // A trinket leaves its spot only when she picks it up, and returns only when you give it back.
+  claim every id in 0..@goods.places.size {
+    if old @goods.places[id] == :home {
+      @goods.places[id] == :home or (move == :pick_up and @stage == :flying_back(id))
+    } else {
+      @goods.places[id] != :home or move == :give_back(id)
+    }
   }
 
   // Nothing leaves the mosaic, and nothing leaves the shelf unless you move it.
@@ -146,7 +150,9 @@ pub fn Game.play(edit self, move: Move) {
 
   // An offer that meets her price always makes a trade.
   claim if move is :offer(payment) and old @stage is :bargaining(id, _) {
-    if (old self).allows(move) and payment.value() >= (old self).asking_price(id) {
+    if not (old self).is_won()
+        and (old self).can_serve(payment)
+        and payment.value() >= (old self).asking_price(id) {
       @stage == :traded(id)
     }
   }
@@ -170,6 +176,13 @@ pub fn Game.play(edit self, move: Move) {
 pub fn Game.pieces_set(self) -> Int { @goods.places.count(place => place is :mosaic(_)) }
 
 pub fn Game.is_won(self) -> Bool {
+  // You can't win while anything that a neighbor owns is out of its spot.
+  claim if result {
+    every id, trinket in @goods.trinkets {
+      trinket.kind.owner is none or @goods.places[id] == :home
+    }
+  }
+
   @pieces_set() == @pattern.slots().size and neighbors.worried(@goods).is_empty()
 }
 
@@ -196,6 +209,21 @@ pub fn Game.free_slot(self, id: Size) -> Size? {
 // What she could fetch on her next errand. Anything that she takes to her nest stays there until
 // the following day.
 pub fn Game.sightings(self) -> List<Sighting> {
+  claim every seen in result {
+    seen.trinket < @goods.places.size and not @goods.places[seen.trinket].is_yours()
+  }
+
+  // She overlooks nothing that's in its spot, whoever owns it.
+  claim every id, trinket in @goods.trinkets {
+    if @goods.places[id] == :home {
+      any seen in result {
+        seen.trinket == id
+          and seen.look == trinket.look()
+          and seen.effort == trinket.site.effort + @goodwill.extra_effort(id)
+      }
+    }
+  }
+
   errand_day = if @errands_today < errands_per_day { @day } else { @day + 1 }
   var seen = List<Sighting>()
   for id, trinket in @goods.trinkets {
@@ -259,6 +287,11 @@ fn Game.give_back(edit self, id: Size) {
 
 fn Game.carry_on(edit self) {
   proved require @stage.held() is none
+
+  // Every errand starts here, and is her choice from her trades and from what she can see.
+  claim if @stage is :flying_out(id) {
+    errands.choose(@goods.trades, (old self).sightings())?.trinket == id
+  }
 
   if @errands_today < errands_per_day and @next_errand() is some(errand) {
     @errands_today += 1

@@ -39,10 +39,23 @@ pub fn Goodwill.extra_effort(self, id: Size) -> Int {
 }
 
 pub fn missed_by(stock: Goods, neighbor: Neighbor) -> List<Size> {
-  stock.find(place => place != :home).filter(id => stock.trinkets[id].kind.owner == neighbor)
+  claim every id, trinket in stock.trinkets {
+    if trinket.kind.owner == neighbor and stock.places[id] != :home { result.has(id) }
+  }
+
+  var missed = List<Size>()
+  for id, trinket in stock.trinkets {
+    if trinket.kind.owner == neighbor and stock.places[id] != :home { missed.push(id) }
+  }
+
+  missed
 }
 
 pub fn worried(stock: Goods) -> List<Neighbor> {
+  claim every id, trinket in stock.trinkets {
+    if trinket.kind.owner is some(owner) and stock.places[id] != :home { result.has(owner) }
+  }
+
   Neighbor.all.filter(neighbor => not missed_by(stock, neighbor).is_empty())
 }
 
