@@ -9,7 +9,6 @@
   --sheet: light-dark(#fffbf1, #23262d);
   --inset: light-dark(#f3ead6, #30343d);
   --rule: light-dark(#e2d5b8, #3d424d);
-  --good: light-dark(#276b3c, #8fd3a0);
   --bad: light-dark(#ac3526, #ff9c8c);
 }
 

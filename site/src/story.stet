@@ -2,9 +2,10 @@
 import ./rules/forecast { Verdict }
 import ./rules/game { Game }
 import ./rules/goods { Goods }
+import ./rules/looks { Feature, Look }
 import ./rules/neighbors
 import ./rules/tastes { Tastes, first_guess }
-import ./rules/trades { is_generous }
+import ./rules/trades { Trade, is_generous }
 import ./words { capitalized, peanuts, the }
 
 pub data Passage { heading: Text, body: Text }
@@ -41,7 +42,7 @@ fn arrival(state: Game, id: Size) -> Passage {
     return Passage {
       heading: "A blue tile on your sill",
       body: "A magpie has just set it down. She looks at you, then at the saucer. "
-        + "The tile would make a fine start to a mosaic.",
+        + "The tile would make a fine start to a mosaic, but your pantry has to last all day.",
     }
   }
 
@@ -57,20 +58,22 @@ table appraisal(verdict: Verdict) -> Str {
   :owned => "Oh dear. You’ll have to buy it to give it back."
 }
 
-// Finds the trade of yours that's most to blame for her choice.
 fn motive(state: Game, id: Size) -> Text {
   if state.unsold.has(id) { return "She has brought it back, and will take any offer." }
-  (beliefs, look) = (Tastes(state.goods.trades), state.goods.trinkets[id].look())
-  if beliefs.expected(look) > first_guess
-      and look.features().max_by(feature => beliefs.worth(feature)) is some(favorite)
-      and state.goods.trades.last_where(
-        past => past.look.has(favorite) and is_generous(past.reward)
-      ) is some(trade) {
-    bought = the(state.goods.trinkets[trade.trinket])
-    return "You taught her to prize {favorite.word()} things when you paid {trade.reward} for {bought}."
-  }
+  (feature, trade) = blame(state.goods.trades, state.goods.trinkets[id].look())
+    else return "Your trades pointed to nothing better, so she’s trying her luck."
 
-  "Nothing that you’ve paid for pointed to a better errand, so she’s trying her luck."
+  bought = the(state.goods.trinkets[trade.trinket])
+  "You taught her to prize {feature.word()} things when you paid {trade.reward} for {bought}."
+}
+
+// If she prizes this look, finds what she likes best about it, and the latest trade to encourage
+// that.
+fn blame(history: [Trade], look: Look) -> (Feature, Trade)? {
+  beliefs = Tastes(history)
+  if beliefs.expected(look) <= first_guess { return none }
+  favorite = try look.features().max_by(feature => beliefs.worth(feature))
+  (favorite, try history.last_where(past => past.look.has(favorite) and is_generous(past.reward)))
 }
 
 fn holding_out(price: Int) -> Passage {

@@ -2,7 +2,7 @@
 import icons { Icon }
 import ../art/food_art { Cheese, Peanut }
 import ../choices { Choice }
-import ../rules/food { Food, cheese_value, saucer_limit }
+import ../rules/food { Food }
 import ../session
 import ../story
 import ./lesson { Lesson }

@@ -1,5 +1,5 @@
-import test_tabs { BrowserTab, css }
-import ../helpers { body, heading, open_at_theft, pantry, pay }
+import test_tabs { BrowserTab, css, open_tab }
+import ../helpers { await_visit, body, heading, open_at_theft, pantry, pay }
 
 with test_tabs
 
@@ -40,4 +40,30 @@ test "the stamp can still be given back from the shelf at night" {
 
   tab.click("Go to bed")
   expect hearts(tab) == [3, 3, 3] and pantry(tab)[0] == "worth 1 · 6 left"
+}
+
+test "overpay for a spoon, and she steals it again as the page warns, but earns you no more cheese" {
+  // Once she has cleared the wall's six things, the key is the nearest.
+  tab = open_tab("/")
+  for visit in 1..=6 {
+    tab.click("Wave her off")
+    if visit % 3 == 0 { tab.click("Call it a day") }
+    await_visit(tab, button: if visit % 3 == 0 { "Go to bed" } else { "Watch where she goes" })
+  }
+
+  expect heading(tab) == "Mrs. Okafor’s gold door key"
+  pay(tab, 6, cheese: 1)
+  await_visit(tab, button: "Later")
+
+  // The spoon is gold and long, like the key.
+  pay(tab, 9)
+  expect body(tab).ends_with("If you give it back now, she’ll steal it again.")
+  tab.click("Give it back to Luis")
+  await_visit(tab)
+  expect heading(tab) == "Luis’s gold sugar spoon"
+
+  pay(tab, 0, cheese: 1)
+  tab.click("Give it back to Luis")
+  expect tab.is_visible("“Again?” says Luis. There’s no cheese this time.")
+  expect pantry(tab) == ["worth 1 · 3 left", "worth 3 · 0 left"]
 }

@@ -83,11 +83,13 @@ pub view Beggars() {
 }
 
 pub view Wares() {
-  if session.now.stage is :bargaining(id, refused) {
+  manner = pose_of(session.now).manner
+
+  if session.now.stage.held() is some(id) and manner != :flying {
     // When she holds out, she drags the trinket toward her.
     <g
       class="wares"
-      style.transform="translate({if refused is none { 508 } else { 590 }}px, 586px)"
+      style.transform="translate({if manner == :sulking { 590 } else { 508 }}px, 586px)"
     >
       <ellipse cy="32" rx="32" ry="6" fill="#6b4a26" opacity=".2"/>
       <g transform="rotate(-8) scale(3)"><Drawing trinket={session.now.goods.trinkets[id]}/></g>
