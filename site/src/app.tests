@@ -15,6 +15,7 @@ test "paying for the tile takes the food from the pantry, and puts the tile on y
   expect heading(tab) == "A blue tile on your sill"
   for button in ["Add peanut", "Add peanut", "Add cheese", "Take back peanut"] { tab.click(button) }
   expect tab.count(css(".saucer .peanut")) == 1 and tab.count(css(".saucer .cheese")) == 1
+  expect pantry(tab) == ["worth 1 · 5 left", "worth 3 · 0 left"]
 
   tab.click("Offer 4")
   expect body(tab).ends_with("The blue tile is on your shelf.")
@@ -38,6 +39,9 @@ test "the gap appears when she picks a thing up, and a reload doesn't strand her
   tab.click("Wave her off")
   tab.click("Watch where she goes")
   expect body(tab) == "She’s making straight for the garden wall." and tab.count(css(".gap")) == 1
+
+  // The chip is at (80, 511), and she hovers just beside it.
+  expect (tab.attribute(css(".magpie"), "style") else "").contains("translate(114px, 533px)")
 
   wait(1200ms)
   expect body(tab) == "She has the violet glass chip in her beak." and tab.count(css(".gap")) == 2

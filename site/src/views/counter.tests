@@ -23,6 +23,7 @@ fn open_at_standoff() -> BrowserTab {
 test "a generous day brings a youngster, who'll take cheese when there are no peanuts" {
   tab = open_at_dusk()
   expect heading(tab) == "She has sent a youngster" and tab.count(css(".youngster")) == 1
+  expect tab.texts(css(".habits h3")) == ["Nerve: 3 of 6", "Beggars at dusk: 1"]
   tab.click("Give some cheese")
   expect pantry(tab) == ["worth 1 · 0 left", "worth 3 · 0 left"]
     and tab.count(css(".youngster")) == 0
@@ -78,4 +79,10 @@ test "a youngster can't be fed from a bare pantry" {
   pay(tab, 0, cheese: 1)
   tab.click("Later")
   expect tab.is_disabled("You haven’t enough food")
+}
+
+test "another blue square is called junk while the last one that you need is on the sill" {
+  tab = open_at_standoff()
+  serve(tab, 3)
+  expect tab.texts(css(".plan :is(strong, .badge)")) == ["a blue toy block", "Junk"]
 }

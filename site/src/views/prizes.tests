@@ -54,6 +54,8 @@ test "a slow and thieving game wins only the neighbors' rosette" {
   tab.reload()
   expect tab.texts(css(".awards small")) == ["Missed", "Missed", "Won"]
   expect tab.texts(css(".standings li")) == ["Fair missed", "9 thefts", "No hearts lost"]
+  expect tab.texts(css(".standings .lost")) == ["Fair missed", "9 thefts"]
+  expect tab.texts(css(".awards .lost b")) == ["Ready for the fair", "Mostly honest"]
 }
 
 test "backing out of a new game keeps the old one" {
