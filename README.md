@@ -42,8 +42,8 @@ and no move makes, loses or alters one. It leaves its spot only when she picks i
 there only when you return it. She holds one at a time. Each piece of the mosaic suits its slot, has
 it to itself, and stays there. Drawing each trinket once, and drawing its gap, are only tested.
 
-**She chooses errands by expected reward against flight effort, using only past trades.** Every
-errand is chosen by a function that's given just her trades and each trinket's look and effort. It
+**She chooses errands by expected reward against flight effort, using only past trades.** The code
+that starts an errand chooses it from just her trades and each trinket's look and effort. It
 considers everything that's in its spot, and nothing that it considers has a better reward less
 effort. Only an offer changes her list of trades. Learning from a trade moves that trinket's three
 features halfway to the price, and no others. Going through the whole list, the averaging, the sizes
@@ -57,10 +57,11 @@ was paid in a trade or went to the youngsters.
 
 It's also proved that you can't win while a neighbor is missing something.
 
-All the rest is only tested: her nerve and prices, begging, hearts and rosettes, that each lane has
-enough pieces, that the forecast comes true, saving, and what the page shows. Automatic players test
-that a game can be won even after a muddle, and that teaching her beats paying one price for
-everything. No test covers the animations.
+All the rest is only tested: which trinkets suit a slot, what food is worth and what you can afford,
+her nerve and prices, begging, hearts and rosettes, that each lane has enough pieces, that the
+forecast comes true, saving, and what the page shows. Automatic players test that a game can be won
+even after a muddle, and that teaching her beats always offering 1 or always offering 4.
+No test covers the animations.
 
 ## The code
 
