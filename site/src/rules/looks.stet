@@ -25,6 +25,9 @@ pub fn Feature.word(self) -> Text {
 pub fn Look.features(self) -> List<Feature> { [:color(@color), :shape(@shape), :shine(@shine)] }
 
 pub fn Look.has(self, feature: Feature) -> Bool {
+  claim result
+    == (feature == :color(@color) or feature == :shape(@shape) or feature == :shine(@shine))
+
   match feature {
     :color(color) => @color == color
     :shape(shape) => @shape == shape
