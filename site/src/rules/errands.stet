@@ -1,7 +1,7 @@
 // How the magpie chooses what to fetch. She's given her past trades and what she can see, and so
 // knows nothing of owners, the mosaic or the pantry.
 import ./looks { Look }
-import ./tastes { Tastes, Worth }
+import ./tastes { Tastes, Worth, expected_reward }
 import ./trades { Trade }
 
 // The cost of flying somewhere and back, in crumbs.
@@ -17,7 +17,10 @@ pub fn weigh(beliefs: Tastes, sighting: Sighting) -> Errand {
   Errand { trinket: sighting.trinket, expected, effort: sighting.effort }
 }
 
-// A tie goes to the earlier sighting.
+spec fn promise(history: [Trade], seen: Sighting) -> Int {
+  expected_reward(history, seen.look) - seen.effort
+}
+
 pub fn choose(history: [Trade], sightings: [Sighting]) -> Errand? {
   claim (result is none) == sightings.is_empty()
   claim if result is some(chosen) {
@@ -28,6 +31,18 @@ pub fn choose(history: [Trade], sightings: [Sighting]) -> Errand? {
   claim if result is some(chosen) {
     every seen in sightings {
       Tastes(history).expected(seen.look) - seen.effort <= chosen.expected - chosen.effort
+    }
+  }
+
+  // The errand has its own sighting's figures, and a tie goes to the earlier sighting.
+  claim if result is some(chosen) {
+    any at, best in sightings {
+      chosen.trinket == best.trinket
+        and chosen.expected == expected_reward(history, best.look)
+        and chosen.effort == best.effort
+        and every earlier in 0..at {
+          promise(history, sightings[earlier]) < promise(history, best)
+        }
     }
   }
 

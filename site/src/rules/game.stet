@@ -8,6 +8,7 @@ import ./haggling
 import ./lane { nest_effort }
 import ./mosaic { Pattern }
 import ./neighbors { Goodwill }
+import ./outlook { effort_for, has_something_to_fetch, is_best_errand }
 import ./scatter { scatter }
 import ./tastes { Tastes }
 import ./trades
@@ -206,8 +207,11 @@ pub fn Game.free_slot(self, id: Size) -> Size? {
   none
 }
 
-// What she could fetch on her next errand. Anything that she takes to her nest stays there until
-// the following day.
+pub spec fn Game.next_errand_day(self) -> Int {
+  if @errands_today >= errands_per_day { @day + 1 } else { @day }
+}
+
+// What she could fetch on her next errand.
 pub fn Game.sightings(self) -> List<Sighting> {
   claim every seen in result {
     seen.trinket < @goods.places.size and not @goods.places[seen.trinket].is_yours()
@@ -222,6 +226,22 @@ pub fn Game.sightings(self) -> List<Sighting> {
           and seen.effort == trinket.site.effort + @goodwill.extra_effort(id)
       }
     }
+  }
+
+  // She sees just what's in her reach, once each and in the lane's order, and sees it as it is.
+  claim every seen in result {
+    seen.look == @goods.trinkets[seen.trinket].look()
+      and effort_for(self, seen.trinket, @next_errand_day()) == seen.effort
+  }
+
+  claim every id in 0..@goods.places.size {
+    if effort_for(self, id, @next_errand_day()) is not none {
+      any seen in result { seen.trinket == id }
+    }
+  }
+
+  claim every later in 0..result.size {
+    every earlier in 0..later { result[earlier].trinket < result[later].trinket }
   }
 
   errand_day = if @errands_today < errands_per_day { @day } else { @day + 1 }
@@ -239,7 +259,12 @@ pub fn Game.sightings(self) -> List<Sighting> {
   seen
 }
 
-pub fn Game.next_errand(self) -> Errand? { errands.choose(@goods.trades, @sightings()) }
+pub fn Game.next_errand(self) -> Errand? {
+  claim (result is not none) == has_something_to_fetch(self, @next_errand_day())
+  claim if result is some(errand) { is_best_errand(self, errand.trinket, @next_errand_day()) }
+
+  errands.choose(@goods.trades, @sightings())
+}
 
 fn Game.is_on_shelf(self, id: Size) -> Bool { @goods.places.get(id) == :shelf }
 

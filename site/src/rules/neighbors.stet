@@ -3,6 +3,7 @@ import json { Json }
 import ./food { Food }
 import ./goods { Goods }
 import ./lane { Neighbor }
+import ./tastes { crumbs_per_peanut }
 
 pub const max_hearts = 3
 
@@ -32,9 +33,13 @@ pub fn Goodwill.reward_for(self, id: Size) -> Food {
 
 pub fn Goodwill.note_return(edit self, id: Size) { @returns.push(id) }
 
+pub spec fn Goodwill.times_returned(self, id: Int) -> Int { @returns.count(other => other == id) }
+
 // Each time that a thing comes back, its owner watches it more closely, and the magpie has to
 // circle for longer before she can take it.
 pub fn Goodwill.extra_effort(self, id: Size) -> Int {
+  claim result == crumbs_per_peanut * @times_returned(id)
+
   @returns.count(other => other == id) * effort_per_return
 }
 

@@ -39,6 +39,8 @@ pub Trinket is Json
 pub Place is Json
 
 pub fn Trinket.look(self) -> Look {
+  claim result.color == @color and result.shape == @kind.shape and result.shine == @kind.shine
+
   Look { color: @color, shape: @kind.shape, shine: @kind.shine }
 }
 
