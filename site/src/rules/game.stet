@@ -107,6 +107,11 @@ pub fn Game.allows(self, move: Move) -> Bool {
   }
 }
 
+// Whether this move leaves her free to choose an errand.
+pub spec fn Game.frees_her(self, move: Move) -> Bool {
+  not @is_won() and (move, @stage) is (:carry_on, :traded(_) | :flown_off(_)) | (:sleep, :night(_))
+}
+
 // A move that isn't allowed changes nothing, so a second click or a second tab can do no harm.
 pub fn Game.play(edit self, move: Move) {
   claim if not (old self).allows(move) { identical(self, old self) }
@@ -157,6 +162,43 @@ pub fn Game.play(edit self, move: Move) {
       @stage == :traded(id)
     }
   }
+
+  // An errand starts only when you carry on or sleep, and it's the best one that she has that day.
+  claim if @stage is :flying_out(id) and @stage != old @stage {
+    (old self).frees_her(move) and is_best_errand(self, id, @day)
+  }
+
+  // She then sets off just if she has something to fetch, and one of the day's three errands left.
+  // A hungry brood has cost her the first.
+  claim if (old self).frees_her(move) {
+    spent = if old @stage is :night(is_brood_hungry) {
+      Int(is_brood_hungry)
+    } else {
+      old @errands_today
+    }
+
+    if spent < 3 and has_something_to_fetch(self, @day) {
+      @stage is :flying_out(_) and @errands_today == spent + 1
+    } else {
+      @stage is :begging(_) | :night(_)
+    }
+  } else {
+    @errands_today == old @errands_today
+  }
+
+  claim @day == old @day + Int(move == :sleep and (old self).frees_her(move))
+
+  // She picks up the trinket that she flew for, and lands with it. No other move diverts her.
+  claim if not (old self).is_won() {
+    match old @stage {
+      :flying_out(id) => @stage == if move == :pick_up { :flying_back(id) } else { old @stage }
+      :flying_back(id) => @stage == if move == :land { :bargaining(id, none) } else { old @stage }
+      else => true
+    }
+  }
+
+  // She never comes by a trinket without flying for it.
+  claim if @stage.held() is some(id) and old @stage.held() != id { old @stage == :flying_out(id) }
 
   if not @allows(move) { return }
   match (move, @stage) {
