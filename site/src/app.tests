@@ -1,5 +1,5 @@
 import test_tabs { css, open_tab, wait }
-import ./helpers { body, heading, pantry }
+import ./helpers { body, heading, pantry, pay }
 
 with test_tabs
 
@@ -100,6 +100,19 @@ test "a damaged save starts a new game" {
 
   // The second of these puts things on the shelf that were never paid for.
   tab.store(:local, "magpie", each("nonsense", saved.replace(`"home"`, `"shelf"`)))
+  tab.reload()
+  expect heading(tab) == "A blue tile on your sill"
+}
+
+test "a save whose trades don't match its trinkets starts a new game" {
+  (genuine, damaged) =
+    each((`"look":{"color":"blue"`, `"look":{"color":"red"`), (`"traded":0`, `"traded":1`))
+  tab = open_tab("/")
+  pay(tab, 1)
+  saved = tab.stored(:local, "magpie") else panic("the game should have been saved")
+  expect saved.contains(genuine)
+
+  tab.store(:local, "magpie", saved.replace(genuine, damaged))
   tab.reload()
   expect heading(tab) == "A blue tile on your sill"
 }

@@ -10,7 +10,11 @@ pub Food is Json
 // The value of a saucer that has something on it.
 pub type Reward = Int where 1 <= it <= saucer_limit
 
-pub fn Food.value(self) -> Int { Int(@peanuts) + Int(@cheese) * cheese_value }
+pub fn Food.value(self) -> Int {
+  claim result == @peanuts + 3 * @cheese
+
+  Int(@peanuts) + Int(@cheese) * cheese_value
+}
 
 pub fn Food.covers(self, other: Food) -> Bool {
   @peanuts >= other.peanuts and @cheese >= other.cheese

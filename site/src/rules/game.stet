@@ -67,6 +67,8 @@ pub type Game {
 
   // She never goes after anything that's yours.
   claim if @stage is :flying_out(id) { not @goods.places[id].is_yours() }
+  // The deal that's announced is her latest trade.
+  claim if @stage is :traded(id) { @goods.trades.last()?.trinket == id }
 
 pub Stage is Json
 pub Game is Json
@@ -137,6 +139,20 @@ pub fn Game.play(edit self, move: Move) {
         and @goods.trades == old @goods.trades
     }
   }
+
+  // No move changes or forgets an earlier trade.
+  claim @goods.trades.starts_with(old @goods.trades)
+
+  // Only a bargain that this offer closes adds a trade, or makes a trinket yours.
+  claim every id in 0..@goods.places.size {
+    is_bought = move is :offer(_) and old @stage.held() == id and @stage == :traded(id)
+    is_bought == (@goods.places[id].is_yours() and not old @goods.places[id].is_yours())
+  }
+
+  claim (@goods.trades != old @goods.trades) == (@stage is :traded(_) and @stage != old @stage)
+
+  // Only an offer or the youngsters' meal takes anything from the pantry.
+  claim if move is not :offer(_) | :feed { @goods.pantry.covers(old @goods.pantry) }
 
   // A trinket leaves its spot only when she picks it up, and returns only when you give it back.
   claim every id in 0..@goods.places.size {
@@ -230,6 +246,8 @@ pub fn Game.is_won(self) -> Bool {
 }
 
 pub fn Game.can_serve(self, payment: Food) -> Bool {
+  claim result == (@goods.pantry.covers(payment) and payment != Food {} and payment.value() <= 9)
+
   @goods.pantry.covers(payment) and 1 <= payment.value() <= saucer_limit
 }
 

@@ -21,6 +21,10 @@ pub type Goods {
       any trade in @trades { trade.trinket == id }
     }
   }
+  // She remembers each trade's trinket as it really looks.
+  claim every trade in @trades {
+    trade.trinket < @trinkets.size and trade.look == @trinkets[trade.trinket].look()
+  }
   // All the food that you've had is in the pantry, was paid in a trade or went to the youngsters.
   claim @received == @pantry.value() + @trades.sum(trade => trade.reward) + @begged
 

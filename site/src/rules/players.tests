@@ -1,4 +1,5 @@
 // Automatic players. They show that a game can be won, and that how you pay makes a difference.
+import json
 import ./food { Food, cheese_value, saucer_limit }
 import ./game { Game, Move }
 import ./mosaic { Pattern }
@@ -97,4 +98,18 @@ test "a game can still be won after any muddle" (pattern: Pattern, seed: u16, bi
   last_day = state.day + 60
   while not state.is_won() and state.day < last_day { state.play(next_move(:teacher, state)) }
   expect state.is_won()
+}
+
+// A save that can't be read starts a new game, so a slip here would lose someone's mosaic.
+test "a game that's saved after any move reads back the same" (
+  player: Player,
+  pattern: Pattern,
+  seed: u16,
+) {
+  set_time_limit(120s)
+  var state = Game(pattern, seed)
+  while state.day < 4 and not state.is_won() {
+    state.play(next_move(player, state))
+    expect json.try_decode<Game>(json.encode(state)) == state
+  }
 }
