@@ -118,8 +118,9 @@ pub spec fn Game.frees_her(self, move: Move) -> Bool {
 pub fn Game.play(edit self, move: Move) {
   claim if not (old self).allows(move) { identical(self, old self) }
 
-  // No trinket is ever made, lost or turned into another.
+  // No trinket is ever made, lost or turned into another, and the picture stays the same.
   claim @goods.trinkets == old @goods.trinkets
+  claim @pattern == old @pattern
 
   // Only an offer can teach her anything.
   claim if move is not :offer(_) { @goods.trades == old @goods.trades }
@@ -167,6 +168,44 @@ pub fn Game.play(edit self, move: Move) {
   claim every id in 0..@goods.places.size {
     if old @goods.places[id].is_yours() and move != :set_piece(id) and move != :give_back(id) {
       @goods.places[id] == old @goods.places[id]
+    }
+  }
+
+  // Giving back something from the shelf puts it in its spot, if a neighbor owns it.
+  claim if move is :give_back(id)
+      and old @goods.places.get(id) == :shelf
+      and not (old self).is_won() {
+    @goods.places[id] == if @goods.trinkets[id].kind.owner is none { :shelf } else { :home }
+  }
+
+  // Setting something from the shelf puts it in the mosaic, if an empty slot takes it.
+  claim if move is :set_piece(id)
+      and old @goods.places.get(id) == :shelf
+      and not (old self).is_won() {
+    has_room = any index, slot in @pattern.slots() {
+      slot.takes(@goods.trinkets[id]) and not (old @goods.places).has(:mosaic(index))
+    }
+
+    if has_room { @goods.places[id] is :mosaic(_) } else { @goods.places[id] == :shelf }
+  }
+
+  // So neither is ever allowed and then left undone.
+  claim if move is :give_back(id) | :set_piece(id) and (old self).allows(move) {
+    old @goods.places[id] == :shelf and @goods.places[id] != :shelf
+  }
+
+  // Only its return makes an owner watch a thing more closely.
+  claim every id in 0..@goods.places.size {
+    is_returned = old @goods.places[id] != :home and @goods.places[id] == :home
+    @goodwill.times_returned(id) == old @goodwill.times_returned(id) + Int(is_returned)
+  }
+
+  // What she doesn't sell goes to her nest that day, and stays there until she picks it up.
+  claim every id in 0..@goods.places.size {
+    match old @goods.places[id] {
+      :magpie => @goods.places[id] is :magpie | :shelf or @goods.places[id] == :nest(@day)
+      :nest(_) => @goods.places[id] == old @goods.places[id] or @stage == :flying_back(id)
+      else => true
     }
   }
 

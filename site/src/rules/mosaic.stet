@@ -11,6 +11,12 @@ pub data Slot { color: Color, shape: Shape, x: Int, y: Int, turn: Int = 0 }
 
 // Nothing that belongs to a neighbor fits, however well it would suit.
 pub fn Slot.takes(self, trinket: Trinket) -> Bool {
+  claim if trinket.kind.owner is none {
+    result == (trinket.look().has(:color(@color)) and trinket.look().has(:shape(@shape)))
+  } else {
+    not result
+  }
+
   trinket.kind.owner is none and trinket.color == @color and trinket.kind.shape == @shape
 }
 
