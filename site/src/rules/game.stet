@@ -1,6 +1,7 @@
 // One summer with the magpie: whose turn it is, and what each move does.
 import json { Json }
 import ./begging { Beggars, Softness }
+import ./counting
 import ./errands { Errand, Sighting }
 import ./food { Food, Reward, saucer_limit }
 import ./goods { Goods }
@@ -281,6 +282,15 @@ pub fn Game.is_won(self) -> Bool {
     }
   }
 
+  // It's a win just when every slot has its piece and nothing is missing.
+  spec is_full = every slot in 0..@pattern.slots().size { @goods.places.has(:mosaic(slot)) }
+  spec is_anything_missing = any id, trinket in @goods.trinkets {
+    trinket.kind.owner is not none and @goods.places[id] != :home
+  }
+
+  claim result == (is_full and not is_anything_missing)
+
+  proof counting.a_full_count_fills_every_slot(@goods.places, @pattern.slots().size)
   @pieces_set() == @pattern.slots().size and neighbors.worried(@goods).is_empty()
 }
 

@@ -48,6 +48,12 @@ pub fn missed_by(stock: Goods, neighbor: Neighbor) -> List<Size> {
     if trinket.kind.owner == neighbor and stock.places[id] != :home { result.has(id) }
   }
 
+  claim every id in result {
+    id < stock.trinkets.size
+      and stock.trinkets[id].kind.owner == neighbor
+      and stock.places[id] != :home
+  }
+
   var missed = List<Size>()
   for id, trinket in stock.trinkets {
     if trinket.kind.owner == neighbor and stock.places[id] != :home { missed.push(id) }
@@ -59,6 +65,12 @@ pub fn missed_by(stock: Goods, neighbor: Neighbor) -> List<Size> {
 pub fn worried(stock: Goods) -> List<Neighbor> {
   claim every id, trinket in stock.trinkets {
     if trinket.kind.owner is some(owner) and stock.places[id] != :home { result.has(owner) }
+  }
+
+  claim every neighbor in result {
+    any id, trinket in stock.trinkets {
+      trinket.kind.owner == neighbor and stock.places[id] != :home
+    }
   }
 
   Neighbor.all.filter(neighbor => not missed_by(stock, neighbor).is_empty())
