@@ -2,6 +2,7 @@ import extra/zoomable { Zoomable }
 import widgets/toasts
 import widgets/tooltips
 import ./keys
+import ./rules/game { Game }
 import ./session
 import ./views/counter { Counter }
 import ./views/help { Help }
@@ -13,6 +14,15 @@ import ./views/prizes { Standings }
 import ./views/shelf { Shelf }
 import ./views/window { WindowView }
 import ./words
+
+// The page changes the saved game only by a move, or by starting a new game from its dialog.
+claim never uses Storage.set except [session.save_move, session.save_new_game]
+claim never uses session.save_new_game except [NewGame]
+
+// Each write follows a move, or the making of a new game. A proof can't see how the slot turns a
+// game into text, so it's only tested that what's written is the game that resulted.
+claim before Storage.set(_, _, _) { Game.play returned _ or Game.new returned _ }
+claim before Storage.set_if_unchanged(_, _, _, _) { Game.play returned _ or Game.new returned _ }
 
 view Page() {
   var is_choosing = false

@@ -1,5 +1,5 @@
 import test_tabs { css, open_tab, wait }
-import ./helpers { body, heading, pantry, pay }
+import ./helpers { body, heading, pantry, pay, saved_game }
 
 with test_tabs
 
@@ -66,6 +66,35 @@ test "two tabs can't both pay for the same tile" {
   wait(1s)
   expect heading(second) == "It’s a deal" and second.count(css(".saucer .morsel")) == 0
   expect pantry(second) == ["worth 1 · 6 left", "worth 3 · 0 left"]
+}
+
+test "with two tabs open, she flies each errand once" {
+  (first, second) = (open_tab("/"), open_tab("/"))
+  first.click("Wave her off")
+  wait(1s)
+  second.click("Watch where she goes")
+  wait(10s)
+
+  var expected = Game(:poppy, 5)
+  for move in [game.Move.wave_off, :carry_on, :pick_up, :land] { expected.play(move) }
+  expect saved_game(first) == expected
+  for tab in [first, second] { expect heading(tab) == "A violet glass chip" }
+}
+
+test "the saucer, the dialogs, the notebook, waiting and reloading all leave the save alone" {
+  tab = helpers.open_at_theft()
+  before = saved_game(tab) else panic("the game should have been saved")
+  for button in [
+    "Add cheese", "Take back cheese", "How to play", "Back to the sill", "New mosaic",
+    "Keep this game", "Past trades",
+  ] {
+    tab.click(button)
+    expect saved_game(tab) == before
+  }
+
+  tab.reload()
+  wait(1m)
+  expect saved_game(tab) == before
 }
 
 test "a whole trade can be made with the keys" {

@@ -1,9 +1,15 @@
 // Steps and questions that the page tests share.
+import json
 import test_tabs { BrowserTab, css, open_tab, wait }
+import ./rules/game { Game }
 
 pub fn heading(tab: BrowserTab) -> Text { tab.texts(css(".story h2")).join("") }
 pub fn body(tab: BrowserTab) -> Text { tab.texts(css(".story p")).join("") }
 pub fn pantry(tab: BrowserTab) -> List<Text> { tab.texts(css(".jar small")) }
+
+pub fn saved_game(tab: BrowserTab) -> Game? {
+  json.try_decode<Game>(try tab.stored(:local, "magpie"))
+}
 
 pub fn serve(tab: BrowserTab, peanuts: Int, cheese: Int = 0) {
   for _ in 0..peanuts { tab.click("Add peanut") }

@@ -23,14 +23,18 @@ pub live plan = forecast.next_errand(@now, @saucer)
 
 pub fn play(move: Move) {
   if move is :give_back(id) and @now.allows(move) { toasts.show(story.thanks(@now, id)) }
-  @saved.change(it => it.play(move))
+  save_move(move)
   if @now.stage is not :bargaining(_, _) { @saucer = Food {} }
 }
 
 pub fn start(pattern: Pattern) {
-  @saved.set(Game(pattern, Random.below(1_000_000)))
+  save_new_game(pattern)
   @saucer = Food {}
 }
+
+// The claims in app.stet let only these two write to storage, so they should do nothing else.
+fn save_move(move: Move) { @saved.change(it => it.play(move)) }
+fn save_new_game(pattern: Pattern) { @saved.set(Game(pattern, Random.below(1_000_000))) }
 
 pub fn can_add(morsel: Food) -> Bool { @now.allows(:offer(@saucer.plus(morsel))) }
 

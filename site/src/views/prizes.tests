@@ -1,6 +1,6 @@
 import json
 import test_tabs { BrowserTab, css, open_tab, wait }
-import ../helpers { body, heading, open_at_theft, pantry, serve }
+import ../helpers { body, heading, open_at_theft, pantry, saved_game, serve }
 import ../rules/game { Move }
 import ../rules/players
 
@@ -25,7 +25,7 @@ fn make_move(tab: BrowserTab, move: Move) {
   }
 }
 
-test "through a whole game, each trinket is drawn in one place, and leaves a gap if it's away" {
+test "through a whole game, each move is saved, and each trinket is drawn once or leaves a gap" {
   set_time_limit(120s)
   tab = open_tab("/")
   var state = Game(:poppy, 5)
@@ -33,6 +33,7 @@ test "through a whole game, each trinket is drawn in one place, and leaves a gap
     move = players.next_move(:teacher, state)
     make_move(tab, move)
     state.play(move)
+    expect saved_game(tab) == state
 
     away = tab.count(css(":is(.wares, .magpie, .hoard, .shelf, .plaque) .trinket"))
     expect tab.count(css(".spot .trinket")) + away == 36 and tab.count(css(".gap")) == away
@@ -71,4 +72,13 @@ test "a new game that starts in mid-flight or mid-offer starts clean" {
   wait(5s)
   expect heading(tab) == "A blue tile on your sill" and tab.count(css(".gap")) == 1
   expect pantry(tab) == ["worth 1 · 6 left", "worth 3 · 1 left"]
+}
+
+test "a new game keeps nothing of the old one, and outlasts a reload" {
+  tab = open_at_theft()
+  for button in ["New mosaic", "Make the dragonfly"] { tab.click(button) }
+  tab.reload()
+  fresh = saved_game(tab) else panic("the game should have been saved")
+  expect fresh.pattern == :dragonfly and fresh.stage == :bargaining(0, none)
+  expect fresh.goods.trades.is_empty() and fresh.goods.at(:home).size == 35 and fresh.thefts == 0
 }
