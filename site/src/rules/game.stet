@@ -71,6 +71,23 @@ pub type Game {
   // The deal that's announced is her latest trade.
   claim if @stage is :traded(id) { @goods.trades.last()?.trinket == id }
 
+  // The rest are claims of `play`, and of any other way to change a game that's added later.
+
+  // No trinket is ever made, lost or turned into another, and the picture stays the same.
+  claim every pub method {
+    @goods.trinkets == old @goods.trinkets and @pattern == old @pattern
+  }
+  // An earlier trade is never changed or forgotten.
+  claim every pub method { @goods.trades.starts_with(old @goods.trades) }
+  // Each errand that she starts is the best one that she has that day.
+  claim every pub method {
+    if @stage is :flying_out(id) and @stage != old @stage { is_best_errand(self, id, @day) }
+  }
+  // She never comes by a trinket without flying for it.
+  claim every pub method {
+    if @stage.held() is some(id) and old @stage.held() != id { old @stage == :flying_out(id) }
+  }
+
 pub Stage is Json
 pub Game is Json
 
@@ -87,6 +104,11 @@ pub fn Stage.held(self) -> Size? {
 }
 
 pub fn Game.new(pattern: Pattern, seed: Int) -> Game {
+  // She starts with nothing learned, and has taken only the trinket that's on your sill.
+  claim result.goods.trades.is_empty() and result.stage == :bargaining(0, none)
+  claim every id in 1..result.goods.places.size { result.goods.places[id] == :home }
+  claim every id in 0..result.goods.places.size { result.goodwill.times_returned(id) == 0 }
+
   var start = Goods(scatter(pattern, seed))
   if start.trinkets.is_empty() { panic("every lane starts with a blue tile") }
   start.stock(first_pantry)
@@ -119,9 +141,8 @@ pub spec fn Game.frees_her(self, move: Move) -> Bool {
 pub fn Game.play(edit self, move: Move) {
   claim if not (old self).allows(move) { identical(self, old self) }
 
-  // No trinket is ever made, lost or turned into another, and the picture stays the same.
-  claim @goods.trinkets == old @goods.trinkets
-  claim @pattern == old @pattern
+  // A game that's won stays as it is.
+  claim if (old self).is_won() { identical(self, old self) }
 
   // Only an offer can teach her anything.
   claim if move is not :offer(_) { @goods.trades == old @goods.trades }
@@ -142,15 +163,13 @@ pub fn Game.play(edit self, move: Move) {
     }
   }
 
-  // No move changes or forgets an earlier trade.
-  claim @goods.trades.starts_with(old @goods.trades)
-
-  // Only a bargain that this offer closes adds a trade, or makes a trinket yours.
+  // Only a bargain that this offer closes makes a trinket yours.
   claim every id in 0..@goods.places.size {
     is_bought = move is :offer(_) and old @stage.held() == id and @stage == :traded(id)
     is_bought == (@goods.places[id].is_yours() and not old @goods.places[id].is_yours())
   }
 
+  // She remembers a new trade just when a new deal is announced.
   claim (@goods.trades != old @goods.trades) == (@stage is :traded(_) and @stage != old @stage)
 
   // Only an offer or the youngsters' meal takes anything from the pantry.
@@ -219,10 +238,8 @@ pub fn Game.play(edit self, move: Move) {
     }
   }
 
-  // An errand starts only when you carry on or sleep, and it's the best one that she has that day.
-  claim if @stage is :flying_out(id) and @stage != old @stage {
-    (old self).frees_her(move) and is_best_errand(self, id, @day)
-  }
+  // An errand starts only when you carry on or sleep.
+  claim if @stage is :flying_out(_) and @stage != old @stage { (old self).frees_her(move) }
 
   // She then sets off just if she has something to fetch, and one of the day's three errands left.
   // A hungry brood has cost her the first.
@@ -242,6 +259,7 @@ pub fn Game.play(edit self, move: Move) {
     @errands_today == old @errands_today
   }
 
+  // Only a night's sleep brings the next day.
   claim @day == old @day + Int(move == :sleep and (old self).frees_her(move))
 
   // She picks up the trinket that she flew for, and lands with it. No other move diverts her.
@@ -252,9 +270,6 @@ pub fn Game.play(edit self, move: Move) {
       else => true
     }
   }
-
-  // She never comes by a trinket without flying for it.
-  claim if @stage.held() is some(id) and old @stage.held() != id { old @stage == :flying_out(id) }
 
   if not @allows(move) { return }
   match (move, @stage) {
