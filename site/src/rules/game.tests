@@ -35,6 +35,19 @@ test "what you wave off goes to her nest, and is out of reach until the next day
   expect evening.sightings().first_where(seen => seen.trinket == 0)?.effort == 60
 }
 
+test "the farther a site is from the sill, the more effort it takes" {
+  game = after([])
+  for seen in game.sightings() {
+    expect seen.effort == match game.goods.trinkets[seen.trinket].site {
+      :wall => 10
+      :porch => 20
+      :cafe | :shed => 30
+      :pond => 40
+      :kiln => 50
+    }
+  }
+}
+
 test "night falls after three errands" {
   day = [one_peanut] + next_visit + [one_peanut] + next_visit + [one_peanut, :carry_on]
   expect after(day).stage == :night(false)

@@ -1,0 +1,60 @@
+import json
+import test_tabs { css, open_tab }
+import ../art/trinket_art { drawing_of, gap_of }
+import ../rules/game { Game, Move }
+import ../rules/mosaic { Pattern }
+import ../rules/players
+
+with test_tabs
+
+// She's flying back with one trinket, and there are others in every other sort of place.
+fn busy_game(pattern: Pattern) -> Game {
+  var state = Game(pattern, 1)
+  while state.day < 5 { state.play(players.next_move(:miser, state)) }
+  for _ in 0..2 {
+    for move in [Move.pick_up, :land, :wave_off, :carry_on] { state.play(move) }
+  }
+
+  state.play(:pick_up)
+  state
+}
+
+fn spot_of(state: Game, id: Size) -> Text {
+  ".spot[transform^='{layout.spot(id, state.goods.trinkets[id].site).translation()}']"
+}
+
+// A selector for this trinket's own drawing, in the place where the game has it.
+fn drawing_in_place(state: Game, id: Size) -> Text {
+  holder: Text = match state.goods.places[id] {
+    :home => spot_of(state, id)
+    :magpie => if state.stage is :flying_back(_) { ".magpie" } else { ".wares" }
+    :shelf => ".shelf"
+    :nest(_) => ".hoard"
+    :mosaic(index) => {
+      slot = state.pattern.slots()[index]
+      ".plaque [transform^='translate({slot.x} {slot.y})']"
+    }
+  }
+
+  "{holder} {drawing_of(state.goods.trinkets[id])}"
+}
+
+test "each trinket is drawn as itself where it is, and its own spot has its gap if it's away" {
+  set_time_limit(120s)
+  var state = busy_game(each(Pattern.poppy, Pattern.sailboat, Pattern.dragonfly))
+  if each(false, true) { state.play(:land) }
+  expect state.pieces_set() > 1 and state.goods.at(:shelf).size > 1
+  expect state.goods.at(:nest(5)).size == 2 and state.goods.at(:magpie).size == 1
+
+  tab = open_tab("/")
+  tab.store(:local, "magpie", json.encode(state))
+  tab.reload()
+
+  // The shelf or the nest may hold two that look alike.
+  drawings = List.filled_by(state.goods.trinkets.size, id => drawing_in_place(state, id))
+  for id, trinket in state.goods.trinkets {
+    expect tab.count(css(drawings[id])) == drawings.count(other => other == drawings[id])
+    gaps = tab.count(css("{spot_of(state, id)} {gap_of(trinket)}"))
+    expect gaps == Int(state.goods.places[id] != :home)
+  }
+}
