@@ -22,7 +22,6 @@ pub proof fn a_full_count_fills_every_slot(places: [Place], slot_count: Size) {
   spec is_full = every slot in 0..slot_count { places.has(:mosaic(slot)) }
   claim is_full == (places.count(place => place is :mosaic(_)) == slot_count)
 
-  prove places.count(place => place is :mosaic(_)) == pieces_before(places, slot_count)
   only_a_gap_leaves_the_count_short(places, slot_count)
 }
 
