@@ -310,7 +310,9 @@ pub fn Game.is_won(self) -> Bool {
 }
 
 pub fn Game.can_serve(self, payment: Food) -> Bool {
-  claim result == (@goods.pantry.covers(payment) and payment != Food {} and payment.value() <= 9)
+  spec is_affordable =
+    payment.peanuts <= @goods.pantry.peanuts and payment.cheese <= @goods.pantry.cheese
+  claim result == (is_affordable and payment != Food {} and payment.value() <= 9)
 
   @goods.pantry.covers(payment) and 1 <= payment.value() <= saucer_limit
 }
