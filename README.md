@@ -35,39 +35,71 @@ N does the next thing. The notebook at the bottom has all her sums. The browser 
 
 ## The rules that it keeps
 
-These are proved of the code in site/src/rules/, for every move that finishes without a panic.
+These are proved of the code in site/src/rules/, up to `Game.play`, which the page calls for each
+move. They cover every move that finishes without a panic. Once a game is won, no move changes it.
 
-**Every trinket exists in one place, and taking it leaves a gap there.** Each has exactly one place,
-and no move makes, loses or alters one. It leaves its spot only when she picks it up, and is back
-there only when you return it. She holds one at a time. Each piece of the mosaic suits its slot, has
-it to itself, and stays there. Drawing each trinket once, and drawing its gap, are only tested.
+**Every trinket exists in one place, and taking it leaves a gap there.**
+- Each has exactly one place, and no move makes, loses or alters one. All but her first gift start in
+  their spots. One leaves its spot only when she picks it up, and is back only when you return it.
+- She holds one at a time. What she doesn't sell stays in her nest until she picks it up again.
+- Giving back a neighbor's thing from your shelf always puts it in its spot. Setting a thing from
+  your shelf always puts it in the mosaic, if nobody owns it and an empty slot has its color and
+  shape. Each piece suits its slot in that way, has it to itself, and stays there.
+- The drawing is only tested: that each trinket appears once, as itself, and that its spot shows its
+  gap.
 
-**She chooses errands by expected reward against flight effort, using only past trades.** The code
-that starts an errand chooses it from just her trades and each trinket's look and effort. It
-considers everything that's in its spot, and nothing that it considers has a better reward less
-effort. Only an offer changes her list of trades. Learning from a trade moves that trinket's three
-features halfway to the price, and no others. Going through the whole list, the averaging, the sizes
-of the efforts, and when she can fetch from her nest are only tested.
+**She chooses errands by expected reward against flight effort, using only past trades.**
+- What she expects is exactly what "Tastes" says above, from all her trades in order, with each
+  figure rounded down to a hundredth of a peanut. A feature's worth never goes beyond her first guess
+  and the prices paid for it, and is never lower for your having paid more.
+- She considers just what's in its spot, and what went to her nest on an earlier day, and sees each as
+  it looks. The effort is its site's plus a peanut for each return, or else the nest's.
+- Every errand that she starts has the best reward less effort, and a tie goes to the trinket that's
+  first in the lane's list. So with the same trades, and the same things in reach at the same
+  efforts, no mosaic, pantry or owner can change her choice.
+- An errand starts only when you carry on after a visit, or sleep. She then always sets off, if she has
+  an errand left that day and something to fetch. Her next two moves pick up that trinket and land
+  with it, and nothing else diverts her.
+- It's only tested that the page's timer makes those two moves, and what each site's effort and the
+  nest's are.
 
-**A completed trade always transfers both the trinket and the food.** An offer either puts the
-trinket on your shelf and takes exactly that food from the pantry, or does neither. Until the game is
-won, an offer that you can afford, that fits the saucer and that meets her price always makes a
-trade. You have nothing that you didn't trade for, and all the food that you've had is in the pantry,
-was paid in a trade or went to the youngsters.
+The spec's "using only past trades" is taken to be about the reward. Returning a thing does sway her,
+by adding to its effort.
 
-It's also proved that you can't win while a neighbor is missing something.
+**A completed trade always transfers both the trinket and the food.**
+- An offer either puts the trinket on your shelf and takes exactly that food from the pantry, or does
+  neither. Nothing else makes a trinket yours.
+- An offer that you can afford, that fits the saucer and that meets her price always makes a trade.
+  Working out her price is only tested.
+- A trade adds one entry to her list, with the trinket's look and the food's worth. Nothing else adds
+  one, and no move changes or removes one.
+- All the food that you've had is in the pantry, was paid in a trade or went to the youngsters.
 
-All the rest is only tested: which trinkets suit a slot, what food is worth and what you can afford,
-her nerve and prices, begging, hearts and rosettes, that each lane has enough pieces, that the
-forecast comes true, saving, and what the page shows. Automatic players test that a game can be won
-even after a muddle, and that teaching her beats always offering 1 or always offering 4.
+**You win just when every slot has its piece and no neighbor is missing anything.**
+
+**The page changes the saved game only by a move, or by starting a new game.** These claims are in
+site/src/app.stet, and rest on Stet's experimental model of a page.
+- The compiler checks that only `save_move` and `save_new_game` write to Stet's storage, and that only
+  the "New mosaic" dialog reaches the second. It's proved that each write follows a move or the
+  making of a game.
+- Those two functions are a line each. That they save just the resulting game is only tested, after
+  each move of a whole game, since a proof can't see how `storage.slot` turns a game into text.
+- A save is checked as it's read. If it breaks a claim on a game's state, as by having things on the
+  shelf that were never paid for, the page starts afresh.
+- Two tabs are only tested. A browser has no lock on its storage, so if both move within a few
+  milliseconds, one whole move may be lost.
+
+All the rest is only tested: that no move panics, her nerve and prices, begging, the food that you're
+given, hearts and rosettes, that each lane has enough pieces, that the forecast comes true, which move
+each button makes, and what the page shows. Automatic players test that a game can be won even after
+a muddle, and that teaching her beats always offering 1 or always offering 4.
 No test covers the animations.
 
 ## The code
 
 | In site/src/ | |
 |-|-|
-| rules/ | The game, with no page in it. Start at game.stet. |
+| rules/ | The game, with no page in it. Start at game.stet. Only proofs use outlook.stet and counting.stet. |
 | session.stet | The saved game, the saucer and the timing of her flights. |
 | story.stet, choices.stet, words.stet, keys.stet | What the page says, and what its buttons and keys do. |
 | views/ | The parts of the page. |
