@@ -122,6 +122,14 @@ test "the page fits a narrow screen, with the buttons just below the window" {
   expect button.y + button.height <= 800.0
 }
 
+// A test can't kill its browser. Of Stet's storage areas, only `:unsent` outlasts that.
+test "moves and new games are saved where a crash can't undo them" {
+  tab = open_tab("/")
+  steps: List<Text> = each(["Add peanut", "Offer 1"], ["New mosaic", "Make the sailboat"])
+  for button in steps { tab.click(button) }
+  expect tab.stored_keys(:unsent) == ["magpie"] and tab.stored_keys(:local).is_empty()
+}
+
 test "a damaged save starts a new game" {
   tab = open_tab("/")
   tab.click("Wave her off")
