@@ -1,4 +1,4 @@
-import test_tabs { css, open_tab, wait }
+import test_tabs { css, open_blank_tab, open_tab, wait }
 import ./helpers { body, heading, pantry, pay, saved_game }
 
 with test_tabs
@@ -130,13 +130,31 @@ test "moves and new games are saved where a crash can't undo them" {
   expect tab.stored_keys(:unsent) == ["magpie"] and tab.stored_keys(:local).is_empty()
 }
 
+const earlier_save: Str = embed "samples/day_5.json"
+
+test "a game that an earlier version saved is carried on, and doesn't come back once replaced" {
+  tab = open_blank_tab()
+  tab.store(:local, "magpie", earlier_save)
+  tab.visit("/")
+  expect heading(tab) == "No deal" and tab.texts(css(".progress")) == ["6 of 12 pieces"]
+  expect pantry(tab) == ["worth 1 · 5 left", "worth 3 · 0 left"]
+
+  helpers.await_visit(tab)
+  tab.reload()
+  expect tab.texts(css(".date")) == ["Day 5, midday"]
+
+  for button in ["New mosaic", "Make the sailboat"] { tab.click(button) }
+  tab.reload()
+  expect tab.texts(css(".plaque h2")) == ["The sailboat"]
+}
+
 test "a damaged save starts a new game" {
   tab = open_tab("/")
   tab.click("Wave her off")
-  saved = tab.stored(:local, "magpie") else panic("the game should have been saved")
+  saved = tab.stored(:unsent, "magpie") else panic("the game should have been saved")
 
   // The second of these puts things on the shelf that were never paid for.
-  tab.store(:local, "magpie", each("nonsense", saved.replace(`"home"`, `"shelf"`)))
+  tab.store(:unsent, "magpie", each("nonsense", saved.replace(`"home"`, `"shelf"`)))
   tab.reload()
   expect heading(tab) == "A blue tile on your sill"
 }
@@ -146,10 +164,10 @@ test "a save whose trades don't match its trinkets starts a new game" {
     each((`"look":{"color":"blue"`, `"look":{"color":"red"`), (`"traded":0`, `"traded":1`))
   tab = open_tab("/")
   pay(tab, 1)
-  saved = tab.stored(:local, "magpie") else panic("the game should have been saved")
+  saved = tab.stored(:unsent, "magpie") else panic("the game should have been saved")
   expect saved.contains(genuine)
 
-  tab.store(:local, "magpie", saved.replace(genuine, damaged))
+  tab.store(:unsent, "magpie", saved.replace(genuine, damaged))
   tab.reload()
   expect heading(tab) == "A blue tile on your sill"
 }

@@ -8,7 +8,7 @@ pub fn body(tab: BrowserTab) -> Text { tab.texts(css(".story p")).join("") }
 pub fn pantry(tab: BrowserTab) -> List<Text> { tab.texts(css(".jar small")) }
 
 pub fn saved_game(tab: BrowserTab) -> Game? {
-  json.try_decode<Game>(try tab.stored(:local, "magpie"))
+  json.try_decode<Game>(try tab.stored(:unsent, "magpie"))
 }
 
 pub fn serve(tab: BrowserTab, peanuts: Int, cheese: Int = 0) {

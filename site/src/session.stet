@@ -12,7 +12,12 @@ pub const flight_time = 1100ms
 // Everyone's first game is on the same lane, which is a gentle one.
 const first_seed = 5
 
-live saved = storage.slot("magpie", Game(:poppy, first_seed), on.outside_change: @saucer = Food {})
+// Earlier versions of the page saved here. Their game is carried on until this one has its own.
+live inherited = storage.slot("magpie", Game(:poppy, first_seed))
+
+// In any other area, a browser that's killed can lose a minute of moves.
+live saved =
+  storage.slot("magpie", @inherited.value, area: :unsent, on.outside_change: @saucer = Food {})
 
 pub live now: Game = @saved.value
 

@@ -51,7 +51,7 @@ test "through a whole game, each move is saved, and each trinket is drawn once o
 
 test "a slow and thieving game wins only the neighbors' rosette" {
   tab = open_tab("/")
-  tab.store(:local, "magpie", json.encode(players.play_out(:miser, :dragonfly, 1)))
+  tab.store(:unsent, "magpie", json.encode(players.play_out(:miser, :dragonfly, 1)))
   tab.reload()
   expect tab.texts(css(".awards small")) == ["Missed", "Missed", "Won"]
   expect tab.texts(css(".standings li")) == ["Fair missed", "9 thefts", "No hearts lost"]

@@ -47,7 +47,7 @@ test "each trinket is drawn as itself where it is, and its own spot has its gap 
   expect state.goods.at(:nest(5)).size == 2 and state.goods.at(:magpie).size == 1
 
   tab = open_tab("/")
-  tab.store(:local, "magpie", json.encode(state))
+  tab.store(:unsent, "magpie", json.encode(state))
   tab.reload()
 
   // The shelf or the nest may hold two that look alike.
