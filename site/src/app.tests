@@ -148,7 +148,9 @@ test "a game that an earlier version saved is carried on, and doesn't come back 
   expect tab.texts(css(".plaque h2")) == ["The sailboat"]
 }
 
-test "a damaged save starts a new game" {
+const save_warning = "Your saved game couldn’t be read, so it has been set aside."
+
+test "a damaged save starts a new game, and you're told" {
   tab = open_tab("/")
   tab.click("Wave her off")
   saved = tab.stored(:unsent, "magpie") else panic("the game should have been saved")
@@ -156,7 +158,7 @@ test "a damaged save starts a new game" {
   // The second of these puts things on the shelf that were never paid for.
   tab.store(:unsent, "magpie", each("nonsense", saved.replace(`"home"`, `"shelf"`)))
   tab.reload()
-  expect heading(tab) == "A blue tile on your sill"
+  expect heading(tab) == "A blue tile on your sill" and tab.is_visible(save_warning)
 }
 
 test "a save whose trades don't match its trinkets starts a new game" {
