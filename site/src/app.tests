@@ -1,3 +1,4 @@
+import json
 import test_tabs { css, open_blank_tab, open_tab, wait }
 import ./helpers { body, heading, pantry, pay, saved_game }
 
@@ -159,6 +160,38 @@ test "a damaged save starts a new game, and you're told" {
   tab.store(:unsent, "magpie", each("nonsense", saved.replace(`"home"`, `"shelf"`)))
   tab.reload()
   expect heading(tab) == "A blue tile on your sill" and tab.is_visible(save_warning)
+}
+
+test "you're warned just when a save can't be read, wherever and whenever it's found" (
+  at: u16,
+  is_inherited: Bool,
+  is_reloaded: Bool,
+) {
+  set_time_limit(120s)
+  cut = Int(at) % earlier_save.size
+  text = earlier_save[..cut] + earlier_save[cut + each(0, 1)..]
+  tab = open_tab("/")
+  tab.store(if is_inherited { :local } else { :unsent }, "magpie", text)
+  if is_reloaded { tab.reload() }
+  wait(1m)
+  expect tab.is_visible(save_warning) == (json.try_decode<Game>(text) is none)
+}
+
+test "playing on keeps the text that couldn't be read, and ends the warning" {
+  is_inherited = each(false, true)
+  tab = open_tab("/")
+  tab.store(if is_inherited { :local } else { :unsent }, "magpie", "nonsense")
+  tab.reload()
+  pay(tab, 1)
+  tab.reload()
+  expect heading(tab) == "It’s a deal" and not tab.is_visible(save_warning)
+  kept = if is_inherited {
+    tab.stored(:local, "magpie")
+  } else {
+    tab.stored(:unsent, "magpie.unread")
+  }
+
+  expect kept == "nonsense"
 }
 
 test "a save whose trades don't match its trinkets starts a new game" {
