@@ -60,3 +60,13 @@ task fly {
   await sleep(flight_time)
   play(move)
 }
+
+task warn_of_unreadable_save {
+  run while @saved.is_unreadable or (@saved.found is none and @inherited.is_unreadable)
+
+  toasts.show(
+    "Your saved game couldn’t be read, so it has been set aside.",
+    kind: :warning,
+    duration: 0s,
+  )
+}
