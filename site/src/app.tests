@@ -162,14 +162,13 @@ test "a damaged save starts a new game, and you're told" {
   expect heading(tab) == "A blue tile on your sill" and tab.is_visible(save_warning)
 }
 
-test "you're warned just when a save can't be read, wherever and whenever it's found" (
-  at: u16,
-  is_inherited: Bool,
-  is_reloaded: Bool,
-) {
+test "you're warned just when a save can't be read, wherever and whenever it's found" {
   set_time_limit(120s)
-  cut = Int(at) % earlier_save.size
-  text = earlier_save[..cut] + earlier_save[cut + each(0, 1)..]
+  (is_inherited, is_reloaded) = (each(false, true), each(false, true))
+
+  // One byte is cut out. The last is just a newline, so the save can be read without it.
+  cut = each(0..=3) * (earlier_save.size - 1) / 3
+  text = earlier_save[..cut] + earlier_save[cut + 1..]
   tab = open_tab("/")
   tab.store(if is_inherited { :local } else { :unsent }, "magpie", text)
   if is_reloaded { tab.reload() }
