@@ -82,6 +82,18 @@ test "with two tabs open, she flies each errand once" {
   for tab in [first, second] { expect heading(tab) == "A violet glass chip" }
 }
 
+test "a tab that's behind doesn't pay for a trinket that it never showed" {
+  tab = open_tab("/")
+  tab.click("Add cheese")
+  var ahead = Game(:poppy, 5)
+  for move in [game.Move.wave_off, :carry_on, :pick_up, :land] { ahead.play(move) }
+  tab.store(:unsent, "magpie", json.encode(ahead), is_heard: false)
+  expect heading(tab) == "A blue tile on your sill"
+
+  tab.click("Offer 3")
+  expect heading(tab) == "A violet glass chip" and pantry(tab)[1] == "worth 3 · 1 left"
+}
+
 test "the saucer, the dialogs, the notebook, waiting and reloading all leave the save alone" {
   tab = helpers.open_at_theft()
   before = saved_game(tab) else panic("the game should have been saved")
