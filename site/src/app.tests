@@ -1,6 +1,7 @@
 import json
-import test_tabs { css, open_blank_tab, open_tab, wait }
+import test_tabs { BrowserTab, css, open_blank_tab, open_tab, wait }
 import ./helpers { body, heading, pantry, pay, saved_game }
+import ./rules/players
 
 with test_tabs
 
@@ -92,6 +93,69 @@ test "a tab that's behind doesn't pay for a trinket that it never showed" {
 
   tab.click("Offer 3")
   expect heading(tab) == "A violet glass chip" and pantry(tab)[1] == "worth 3 · 1 left"
+}
+
+// A spendthrift's game, just before its first move of this sort.
+fn game_before(is_wanted: fn(game.Move) -> Bool) -> Game {
+  var state = Game(:poppy, 1)
+  while not state.is_won() {
+    move = players.next_move(:spendthrift, state)
+    if is_wanted(move) { return state }
+    state.play(move)
+  }
+
+  panic("the game should have such a move")
+}
+
+// The tab shows `shown`, and hasn't heard that the same point of the next day has been saved.
+fn open_behind(shown: Game) -> (BrowserTab, Text) {
+  tab = open_tab("/")
+  tab.store(:unsent, "magpie", json.encode(shown))
+  ahead = json.encode(shown).replace("\"day\":{shown.day}", "\"day\":{shown.day + 1}")
+  tab.store(:unsent, "magpie", ahead, is_heard: false)
+  (tab, ahead)
+}
+
+test "in a tab that's behind, every control just brings it up to date" {
+  set_time_limit(120s)
+  shown = each(
+    game_before(move => move is :offer(_)),
+    game_before(move => move is :set_piece(_)),
+    game_before(move => move is :carry_on),
+    game_before(move => move is :feed),
+    game_before(move => move is :give_back(_)),
+  )
+
+  control = each("#main-choice", "#main-choice + button", ".shelf button:first-of-type", "main")
+  (tab, ahead) = open_behind(shown)
+  if tab.count(css(control)) == 0 { return }
+
+  tab.press("p")
+  if control == "main" { tab.press("n") } else { tab.click(css(control)) }
+  expect tab.stored(:unsent, "magpie") == ahead
+  expect tab.has_text(css(".date"), "Day {shown.day + 1},") and tab.count(css(".morsel")) == 0
+  expect not tab.has_text(css("body"), "so relieved")
+}
+
+test "she still lands in a tab that's behind" {
+  move = each(game.Move.pick_up, game.Move.land)
+  (tab, _) = open_behind(game_before(next => next == move))
+  wait(3s)
+  expect saved_game(tab)?.stage is some(:bargaining(_, none))
+}
+
+test "play goes on while storage is full, and is saved once there's room" {
+  tab = open_tab("/")
+  pay(tab, 3)
+  tab.set_storage_full(true)
+  tab.click("Set it in the mosaic")
+  helpers.await_visit(tab)
+  expect tab.has_text(css("body"), "couldn't be saved")
+
+  tab.set_storage_full(false)
+  pay(tab, 3)
+  tab.reload()
+  expect heading(tab) == "It’s a deal" and tab.texts(css(".progress")) == ["1 of 12 pieces"]
 }
 
 test "the saucer, the dialogs, the notebook, waiting and reloading all leave the save alone" {
