@@ -27,6 +27,11 @@ pub var saucer = Food {}
 pub live plan = forecast.next_errand(@now, @saucer)
 
 pub fn play(move: Move) {
+  // If this tab has missed another's moves, your choice was about something else, and is dropped.
+  shown = @now
+  @saved.read_again()
+  if @now != shown { return }
+
   if move is :give_back(id) and @now.allows(move) { toasts.show(story.thanks(@now, id)) }
   save_move(move)
   if @now.stage is not :bargaining(_, _) { @saucer = Food {} }
@@ -58,7 +63,7 @@ task fly {
 
   move = [Move.pick_up, :land].first_where(hers => @now.allows(hers)) else return
   await sleep(flight_time)
-  play(move)
+  save_move(move)
 }
 
 task warn_of_unreadable_save {
