@@ -1,5 +1,5 @@
 import test_tabs { css, open_tab }
-import ../helpers { await_visit, body, heading, open_at_theft, serve }
+import ../helpers { await_visit, body, heading, open_at_theft, pay, serve }
 
 with test_tabs
 
@@ -32,4 +32,17 @@ test "a theft is traced back to the trade that taught it" {
   expect body(tab).ends_with("to prize blue things when you paid 3 for the blue toy block.")
   serve(tab, 0, cheese: 1)
   expect tab.texts(css(".figures")) == ["2.75 → 2.87", "2.75 → 2.87", "2.50 → 2.75"]
+}
+
+test "a trade that put her off blue isn't blamed for her liking it" {
+  tab = open_tab("/")
+  pay(tab, 6)
+  tab.click("Set it in the mosaic")
+  await_visit(tab)
+  pay(tab, 0, cheese: 1)
+  expect tab.texts(css(".figures"))[0] == "4.00 → 3.50"
+
+  tab.click("Set it in the mosaic")
+  await_visit(tab)
+  expect body(tab).ends_with("to prize blue things when you paid 6 for the blue tile.")
 }
