@@ -4,7 +4,7 @@ import ./rules/game { Game }
 import ./rules/goods { Goods }
 import ./rules/looks { Feature, Look }
 import ./rules/neighbors
-import ./rules/tastes { Tastes, first_guess }
+import ./rules/tastes { Tastes, expected_reward, first_guess, taught_worth }
 import ./rules/trades { Trade, is_generous }
 import ./words { capitalized, peanuts, the }
 
@@ -67,9 +67,24 @@ fn motive(state: Game, id: Size) -> Text {
   "You taught her to prize {feature.word()} things when you paid {trade.reward} for {bought}."
 }
 
+spec fn raised_worth(history: [Trade], at: Size, feature: Feature) -> Bool {
+  at < history.size
+    and taught_worth(history[..at + 1], feature) > taught_worth(history[..at], feature)
+}
+
 // If she prizes this look, finds what she likes best about it, and the latest trade to encourage
 // that.
 fn blame(history: [Trade], look: Look) -> (Feature, Trade)? {
+  // She does prize the feature, and the trade did make her think more of it.
+  claim if result is some((feature, trade)) {
+    look.has(feature)
+      and taught_worth(history, feature) > first_guess
+      and any at, past in history { past == trade and raised_worth(history, at, feature) }
+  }
+
+  // Whatever she has come to prize, some trade is named.
+  claim (result is none) == (expected_reward(history, look) <= first_guess)
+
   beliefs = Tastes(history)
   if beliefs.expected(look) <= first_guess { return none }
   favorite = try look.features().max_by(feature => beliefs.worth(feature))
