@@ -5,7 +5,7 @@ import ./rules/goods { Goods }
 import ./rules/looks { Feature, Look }
 import ./rules/neighbors
 import ./rules/tastes { Tastes, expected_reward, first_guess, taught_worth }
-import ./rules/trades { Trade, is_generous }
+import ./rules/trades { Trade }
 import ./words { capitalized, peanuts, the }
 
 pub data Passage { heading: Text, body: Text }
@@ -84,11 +84,19 @@ fn blame(history: [Trade], look: Look) -> (Feature, Trade)? {
 
   // Whatever she has come to prize, some trade is named.
   claim (result is none) == (expected_reward(history, look) <= first_guess)
+  claim never panics
 
   beliefs = Tastes(history)
   if beliefs.expected(look) <= first_guess { return none }
   favorite = try look.features().max_by(feature => beliefs.worth(feature))
-  (favorite, try history.last_where(past => past.look.has(favorite) and is_generous(past.reward)))
+  for at, trade in reverse history {
+    invariant taught_worth(history[..at], favorite) > first_guess
+
+    (before, after) = (Tastes(history[..at]), Tastes(history[..at + 1]))
+    if after.worth(favorite) > before.worth(favorite) { return (favorite, trade) }
+  }
+
+  panic("she prizes only what a trade has raised")
 }
 
 fn holding_out(price: Int) -> Passage {
