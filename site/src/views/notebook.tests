@@ -32,6 +32,17 @@ test "her shortlist weighs each reward against its flight" {
   ]
 }
 
+test "on the day's last flight, her shortlist starts with what she's flying for" {
+  // The second blue tile would be a better errand, but it's in her nest until tomorrow.
+  tab = open_tab("/")
+  pay(tab, 6, cheese: 1)
+  tab.click("Set it in the mosaic")
+  helpers.await_visit(tab)
+  for button in ["Wave her off", "Watch where she goes"] { tab.click(button) }
+  expect helpers.body(tab) == "She’s making straight for the garden wall."
+  expect rows(tab)[0] == "A blue toy block | 4.62 | 0.10 | 4.52"
+}
+
 test "past trades are listed with the latest first" {
   tab = open_at_theft()
   tab.click("Past trades")
