@@ -444,6 +444,9 @@ fn Game.carry_on(edit self) {
     errands.choose(@goods.trades, (old self).sightings())?.trinket == id
   }
 
+  // Once she has set off, it's still the best of her sightings, which the notebook shows.
+  claim if @stage is :flying_out(id) { is_best_errand(self, id, @next_errand_day()) }
+
   if @errands_today < errands_per_day and @next_errand() is some(errand) {
     @errands_today += 1
     @stage = :flying_out(errand.trinket)
