@@ -334,10 +334,10 @@ pub fn Game.free_slot(self, id: Size) -> Size? {
 }
 
 pub spec fn Game.next_errand_day(self) -> Int {
-  if @errands_today >= errands_per_day { @day + 1 } else { @day }
+  if @errands_today >= errands_per_day and @stage is not :flying_out(_) { @day + 1 } else { @day }
 }
 
-// What she could fetch on her next errand.
+// What she could fetch next, which while she's flying out means on this errand.
 pub fn Game.sightings(self) -> List<Sighting> {
   claim every seen in result {
     seen.trinket < @goods.places.size and not @goods.places[seen.trinket].is_yours()
@@ -370,7 +370,8 @@ pub fn Game.sightings(self) -> List<Sighting> {
     every earlier in 0..later { result[earlier].trinket < result[later].trinket }
   }
 
-  errand_day = if @errands_today < errands_per_day { @day } else { @day + 1 }
+  is_today = @stage is :flying_out(_) or @errands_today < errands_per_day
+  errand_day = if is_today { @day } else { @day + 1 }
   var seen = List<Sighting>()
   for id, trinket in @goods.trinkets {
     effort = match @goods.places[id] {
