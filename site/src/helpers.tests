@@ -38,3 +38,5 @@ pub fn open_at_theft() -> BrowserTab {
 
   tab
 }
+
+pub fn open_last_leaf_by_keys(tab: BrowserTab) { tab.press_in("Her shortlist", "end") }

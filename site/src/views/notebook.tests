@@ -55,3 +55,10 @@ test "there are no past trades at first" {
   tab.click("Past trades")
   expect tab.is_visible("You haven’t traded with her yet.")
 }
+
+test "with the keys alone, you can find out whose the ring on the porch is" {
+  tab = open_tab("/")
+  helpers.open_last_leaf_by_keys(tab)
+  expect rows(tab)
+    .has("Mrs. Okafor’s silver ring | Round, sparkly | Mrs. Okafor’s porch | Still there")
+}
