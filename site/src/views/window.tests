@@ -1,6 +1,7 @@
 import json
 import test_tabs { css, open_tab }
 import ../art/trinket_art { drawing_of, gap_of }
+import ../helpers
 import ../rules/game { Game, Move }
 import ../rules/mosaic { Pattern }
 import ../rules/players
@@ -56,5 +57,35 @@ test "each trinket is drawn as itself where it is, and its own spot has its gap 
     expect tab.count(css(drawings[id])) == drawings.count(other => other == drawings[id])
     gaps = tab.count(css("{spot_of(state, id)} {gap_of(trinket)}"))
     expect gaps == Int(state.goods.places[id] != :home)
+  }
+}
+
+test "whatever a tooltip says can be found with the keys" {
+  set_time_limit(120s)
+  state = busy_game(each(Pattern.poppy, Pattern.sailboat, Pattern.dragonfly))
+  tab = open_tab("/")
+  tab.store(:unsent, "magpie", json.encode(state))
+  tab.reload()
+
+  // A tooltip that can't be given the focus has to be about a trinket, and the notebook lists
+  // those.
+  expect tab.texts(css("[data-tip]:not(button, [tabindex='0'], :has(.trinket, .gap))")) == []
+
+  helpers.open_last_leaf_by_keys(tab)
+  rows = tab.texts(css("tbody tr:has(.name) > *"))
+    .chunks(4)
+    .map(cells => cells.join(" | ").lower_ascii())
+  expect rows.size == state.goods.trinkets.size
+  for id, trinket in state.goods.trinkets {
+    place = match state.goods.places[id] {
+      :home => "still there"
+      :magpie => "with the magpie"
+      :shelf => "on your shelf"
+      :nest(_) => "in her nest"
+      :mosaic(_) => "in your mosaic"
+    }
+
+    look = "{trinket.kind.shape.name}, {trinket.kind.shine.name}"
+    expect rows[id] == "{words.a(trinket)} | {look} | {trinket.site.title} | {place}".lower_ascii()
   }
 }
