@@ -197,6 +197,9 @@ test "the page fits a narrow screen, with the buttons just below the window" {
   expect not tab.overflows_horizontally(css(".jar-peanut"))
   button = tab.bounding_box("Offer 1")
   expect button.y + button.height <= 800.0
+
+  tab.click("The lane")
+  expect not tab.overflows_horizontally(css("html"))
 }
 
 // A test can't kill its browser. Of Stet's storage areas, only `:unsent` outlasts that.

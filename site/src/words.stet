@@ -34,6 +34,14 @@ pub fn whereabouts(trinket: Trinket, place: Place) -> Text {
   }
 }
 
+pub table place_name(place: Place) -> Str {
+  :home      => "still there"
+  :magpie    => "with the magpie"
+  :shelf     => "on your shelf"
+  :nest(_)   => "in her nest"
+  :mosaic(_) => "in your mosaic"
+}
+
 // Gives "a blue tile", or "Luis’s silver teaspoon".
 pub fn a(trinket: Trinket) -> Text {
   if trinket.kind.owner is none { "a {trinket.title()}" } else { the(trinket) }

@@ -4,7 +4,7 @@ import ../art/portraits { Portrait }
 import ../art/trinket_art { Thumbnail }
 import ../rules/lane { Neighbor }
 import ../rules/neighbors { max_hearts }
-import ../rules/trinkets { Kind, Place }
+import ../rules/trinkets { Kind }
 import ../session
 import ../words
 
@@ -28,12 +28,6 @@ table small_talk(neighbor: Neighbor, is_friendly: Bool) -> Str {
   :luis   | false => "No birds. And no friends of birds."
   :bell   | true  => "One for sorrow, my mother used to say."
   :bell   | false => "I’m thinking of getting a cat."
-}
-
-table holder(place: Place) -> Str {
-  :shelf   => "on your shelf"
-  :nest(_) => "in her nest"
-  else     => "with the magpie"
 }
 
 pub view Neighborhood() {
@@ -62,7 +56,7 @@ view Card(neighbor: Neighbor) {
       trinket = session.now.goods.trinkets[id]
       <p class="missing">
         <Thumbnail trinket={trinket}/>
-        "{words.capitalized(trinket.title())}, {holder(session.now.goods.places[id])}"
+        "{words.capitalized(trinket.title())}, {words.place_name(session.now.goods.places[id])}"
       </p>
     }
   </article>

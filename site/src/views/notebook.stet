@@ -12,6 +12,7 @@ import ./tables
 table Leaf | title: Str {
   plans    | "Her shortlist"
   trades   | "Past trades"
+  lane     | "The lane"
 }
 
 pub view Notebook() {
@@ -49,6 +50,7 @@ pub view Notebook() {
         match @leaf {
           :plans => <tables.Shortlist/>
           :trades => <tables.Ledger/>
+          :lane => <tables.Inventory/>
         }
       </tabs.Panel>
     </div>

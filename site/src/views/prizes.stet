@@ -31,6 +31,7 @@ pub view Standings() {
   <ul class="standings" aria-label="Rosettes">
     for rosette in Rosette.all {
       <li
+        tabindex="0"
         class.lost={not rosette.is_in_reach(session.now)}
         data-tip="{title(rosette)}: {terms(rosette)}"
       >

@@ -59,6 +59,13 @@ test "a slow and thieving game wins only the neighbors' rosette" {
   expect tab.texts(css(".awards .lost b")) == ["Ready for the fair", "Mostly honest"]
 }
 
+test "tabbing to a rosette shows its terms" {
+  tab = open_tab("/")
+  tab.press("tab")
+  wait(1s)
+  expect tab.is_visible("Ready for the fair: Finish by day 8")
+}
+
 test "backing out of a new game keeps the old one" {
   tab = open_at_theft()
   for button in ["New mosaic", "Keep this game"] { tab.click(button) }

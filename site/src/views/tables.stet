@@ -1,4 +1,4 @@
-// The notebook's two tables.
+// The notebook's tables.
 import fields
 import extra/data_table { column }
 import ../art/trinket_art { Thumbnail }
@@ -11,9 +11,11 @@ const shortlist_size = 6
 
 data Prospect { trinket: Int, expected: Int, effort: Int, gain: Int }
 data Entry { number: Int, trinket: Int, paid: Int, haggle: Text }
+data Listing { trinket: Int, look: Text, spot: Text, place: Text }
 
 Prospect is fields.Fields
 Entry is fields.Fields
+Listing is fields.Fields
 
 fn prospects() -> List<Prospect> {
   var best = errands.rank(session.now.goods.trades, session.now.sightings())
@@ -98,6 +100,36 @@ pub view Ledger() {
     cards={false}
     style.max-height="22rem"
   >
+    view cell(row, field) {
+      if field == "name" { <Name id={row.trinket}/> } else { {@table.cell_text(row, field)} }
+    }
+  </data_table.Table>
+}
+
+fn listings() -> List<Listing> {
+  stock = session.now.goods
+  List.filled_by(stock.trinkets.size, id => {
+    trinket = stock.trinkets[id]
+    Listing {
+      trinket: id,
+      look: words.capitalized("{trinket.kind.shape.name}, {trinket.kind.shine.name}"),
+      spot: words.capitalized(trinket.site.title),
+      place: words.capitalized(words.place_name(stock.places[id])),
+    }
+  })
+}
+
+// All that the trinkets' tooltips say, for someone who can't point at them.
+pub view Inventory() {
+  live columns = [
+    column("name", "Trinket", has_data: false),
+    column("look", "Look"),
+    column("spot", "Spot"),
+    column("place", "Now"),
+  ]
+  live table = data_table.table(listings(), row => "{row.trinket}", @columns, is_paged: false)
+
+  <data_table.Table table={@table} label="The lane" style.max-height="22rem">
     view cell(row, field) {
       if field == "name" { <Name id={row.trinket}/> } else { {@table.cell_text(row, field)} }
     }
