@@ -70,6 +70,13 @@ pub type Game {
   claim if @stage is :flying_out(id) { not @goods.places[id].is_yours() }
   // The deal that's announced is her latest trade.
   claim if @stage is :traded(id) { @goods.trades.last()?.trinket == id }
+  // A thing has gone back once for each time that she sold it, unless you still have it. So its
+  // returns tell her nothing that her trades don't.
+  // allow(slow-guard): A lane has only 36 trinkets.
+  claim every id in 0..@goods.places.size {
+    @goodwill.times_returned(id) + Int(@goods.places[id].is_yours())
+      == @goods.trades.count(trade => trade.trinket == id)
+  }
 
   // The rest are claims of `play`, and of any other way to change a game that's added later.
 

@@ -33,7 +33,7 @@ pub fn Goodwill.reward_for(self, id: Size) -> Food {
 
 pub fn Goodwill.note_return(edit self, id: Size) { @returns.push(id) }
 
-pub spec fn Goodwill.times_returned(self, id: Int) -> Int { @returns.count(other => other == id) }
+pub fn Goodwill.times_returned(self, id: Int) -> Int { @returns.count(other => other == id) }
 
 // Each time that a thing comes back, its owner watches it more closely, and the magpie has to
 // circle for longer before she can take it.

@@ -43,7 +43,6 @@ pub proof fn only_trades_and_the_lane_sway_her(one: Game, other: Game, chosen: I
     (here, there) = (one.goods.places[id], other.goods.places[id])
     trinket.look() == other.goods.trinkets[id].look()
       and trinket.site == other.goods.trinkets[id].site
-      and one.goodwill.times_returned(id) == other.goodwill.times_returned(id)
       and (here == there or (here.is_yours() and there.is_yours()))
   }
 
