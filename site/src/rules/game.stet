@@ -148,6 +148,9 @@ pub spec fn Game.frees_her(self, move: Move) -> Bool {
 pub fn Game.play(edit self, move: Move) {
   claim if not (old self).allows(move) { identical(self, old self) }
 
+  // These five add to the thefts, the days and the food, which only a forged save could overflow.
+  claim never panics except [Game.pick_up, Game.sleep, Game.sightings, Food.plus, Goods.stock]
+
   // A game that's won stays as it is.
   claim if (old self).is_won() { identical(self, old self) }
 
@@ -245,6 +248,35 @@ pub fn Game.play(edit self, move: Move) {
     }
   }
 
+  // She holds out against a first offer below her price, and then comes down by just a peanut.
+  claim if move is :offer(payment)
+      and old @stage is :bargaining(id, refused)
+      and (old self).allows(move) {
+    price = (old self).asking_price(id)
+    if refused is none {
+      if payment.value() < price { @stage is :bargaining(_, some(_)) }
+    } else {
+      @stage == if payment.value() < price - 1 { :flown_off(id) } else { :traded(id) }
+    }
+  }
+
+  // The youngsters eat a peanut each, or else one piece of cheese between them.
+  claim if move == :feed and old @stage is :begging(count) and (old self).allows(move) {
+    peanuts = old @goods.pantry.peanuts - @goods.pantry.peanuts
+    cheese = old @goods.pantry.cheese - @goods.pantry.cheese
+    (peanuts == count and cheese == 0) or (peanuts == 0 and cheese == 1)
+  }
+
+  // However things stand, each morning brings a peanut for each of her three errands.
+  claim if @day != old @day { @goods.pantry.peanuts >= old @goods.pantry.peanuts + 3 }
+
+  // A theft is counted just when a neighbor's thing leaves its spot.
+  claim if @stage is :flying_back(id) and old @goods.places[id] == :home {
+    @thefts == old @thefts + Int(@goods.trinkets[id].kind.owner is not none)
+  } else {
+    @thefts == old @thefts
+  }
+
   // An errand starts only when you carry on or sleep.
   claim if @stage is :flying_out(_) and @stage != old @stage { (old self).frees_her(move) }
 
@@ -333,6 +365,8 @@ pub fn Game.asking_price(self, id: Size) -> Reward {
 
 // The first empty slot of the mosaic that this trinket would fit.
 pub fn Game.free_slot(self, id: Size) -> Size? {
+  require id < @goods.trinkets.size
+
   for index, slot in @pattern.slots() {
     if slot.takes(@goods.trinkets[id]) and not @goods.places.has(:mosaic(index)) { return index }
   }
