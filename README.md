@@ -16,7 +16,8 @@ been tried only in Chromium.
 
 Put food on the saucer, and a dotted line shows where that price would send her. Make the offer, and
 then set the trinket in the mosaic or give it back to its owner. P adds a peanut, C adds cheese, and
-N does the next thing. The notebook at the bottom has all her sums. The browser keeps your game.
+N does the next thing. The notebook at the bottom has her sums for her six best errands, and says
+where every trinket is. The browser keeps your game, even through a crash.
 
 - **Tastes.** Every color, shape and shine starts at 2 peanuts, and a trade moves the trinket's three
   halfway to what you paid. She expects their average, in which color counts twice. Cheese is worth
@@ -36,7 +37,9 @@ N does the next thing. The notebook at the bottom has all her sums. The browser 
 ## The rules that it keeps
 
 These are proved of the code in site/src/rules/, up to `Game.play`, which the page calls for each
-move. They cover every move that finishes without a panic. Once a game is won, no move changes it.
+move. They cover every move that finishes without a panic, and it's proved that one could come only
+from five functions that add to the days, the thefts or the food. Once a game is won, no move changes
+it.
 
 **Every trinket exists in one place, and taking it leaves a gap there.**
 - Each has exactly one place, and no move makes, loses or alters one. All but her first gift start in
@@ -55,27 +58,32 @@ move. They cover every move that finishes without a panic. Once a game is won, n
 - She considers just what's in its spot, and what went to her nest on an earlier day, and sees each as
   it looks. The effort is its site's plus a peanut for each return, or else the nest's.
 - Every errand that she starts has the best reward less effort, and a tie goes to the trinket that's
-  first in the lane's list. So with the same trades, and the same things in reach at the same
-  efforts, no mosaic, pantry or owner can change her choice.
+  first in the lane's list. So with the same trades, and the same things in the same places, no
+  mosaic, pantry or owner can change her choice.
+- Returns tell her nothing that her trades don't, since a thing in its spot has gone back once for
+  each time that she sold it.
 - An errand starts only when you carry on after a visit, or sleep. She then always sets off, if she has
   an errand left that day and something to fetch. Her next two moves pick up that trinket and land
   with it, and nothing else diverts her.
 - It's only tested that the page's timer makes those two moves, and what each site's effort and the
   nest's are.
 
-The spec's "using only past trades" is taken to be about the reward. Returning a thing does sway her,
-by adding to its effort.
-
 **A completed trade always transfers both the trinket and the food.**
 - An offer either puts the trinket on your shelf and takes exactly that food from the pantry, or does
   neither. Nothing else makes a trinket yours.
 - An offer that you can afford, that fits the saucer and that meets her price always makes a trade.
-  Working out her price is only tested.
+  She refuses a first offer below her price, and takes a last one just if it's at most a peanut
+  below. Working out her price is only tested.
 - A trade adds one entry to her list, with the trinket's look and the food's worth. Nothing else adds
   one, and no move changes or removes one.
-- All the food that you've had is in the pantry, was paid in a trade or went to the youngsters.
+- All the food that you've had is in the pantry, was paid in a trade or went to the youngsters. They
+  eat a peanut each or one piece of cheese, and each morning brings you at least 3 peanuts.
 
-**You win just when every slot has its piece and no neighbor is missing anything.**
+**You win just when every slot has its piece and no neighbor is missing anything.** A theft is
+counted just when a neighbor's thing leaves its spot.
+
+**A trade is blamed for her liking a feature only if it raised that feature's worth.** This claim is
+in site/src/story.stet. The sentence that's made from it is only tested.
 
 **The page changes the saved game only by a move, or by starting a new game.** These claims are in
 site/src/app.stet, and rest on Stet's experimental model of a page.
@@ -85,14 +93,18 @@ site/src/app.stet, and rest on Stet's experimental model of a page.
 - Those two functions are a line each. That they save just the resulting game is only tested, after
   each move of a whole game, since a proof can't see how `storage.slot` turns a game into text.
 - A save is checked as it's read. If it breaks a claim on a game's state, as by having things on the
-  shelf that were never paid for, the page starts afresh.
-- Two tabs are only tested. A browser has no lock on its storage, so if both move within a few
-  milliseconds, one whole move may be lost.
+  shelf that were never paid for, the page sets it aside and says so. A save that's edited within
+  those claims is accepted, even if it can't be won.
+- With no save that it can read, the page carries on from one that an earlier version left in the
+  area `:local`, or else starts afresh. That and the warning are only tested, as is saving in
+  `:unsent`, the area that outlasts a crash. No test kills a browser.
+- Two tabs are only tested. One that finds itself behind drops your choice, and catches up. A browser
+  has no lock on its storage, so if both move within a few milliseconds, one whole move may be lost.
 
-All the rest is only tested: that no move panics, her nerve and prices, begging, the food that you're
-given, hearts and rosettes, that each lane has enough pieces, that the forecast comes true, which move
-each button makes, and what the page shows. Automatic players test that a game can be won even after
-a muddle, and that teaching her beats always offering 1 or always offering 4.
+All the rest is only tested: her nerve and prices, when the youngsters come, just how much food
+you're given, hearts and rosettes, that each lane has enough pieces, that the forecast comes true,
+which move each button makes, and what the page shows. Automatic players test that a game can be won
+even after a muddle, and that teaching her beats always offering 1 or always offering 4.
 No test covers the animations.
 
 ## The code
@@ -103,6 +115,7 @@ No test covers the animations.
 | session.stet | The saved game, the saucer and the timing of her flights. |
 | story.stet, choices.stet, words.stet, keys.stet | What the page says, and what its buttons and keys do. |
 | views/ | The parts of the page. |
+| samples/ | A real save from an earlier version, which a test loads. |
 | art/ | The drawings. |
 
 It uses Stet's look, icons, dialog, tabs, toasts, tooltips, shortcuts, data_table and zoomable. It
