@@ -26,11 +26,26 @@ where every trinket is. The browser keeps your game, even through a crash.
   you've given the thing back, since its owner then watches it.
 - **Holding out.** Paying 3 or more, or raising an offer, gives her nerve, and with it a higher
   price. If she refuses, you get one more offer, for which she comes down by a peanut. What she
-  doesn't sell goes to her nest, and on a later day she may bring it back for any price.
+  doesn't sell goes to her nest, and on a later day she may bring it back for any price,
+  again and again until you buy it. If your last offer is too low, the page says that she'll leave,
+  and the dotted line shows where she'll go then.
 - **Begging.** Paying 3 or more also brings her youngsters at dusk, and feeding them brings more.
-  Shooing them stops that, but costs the next morning's errand.
+  Shooing them stops that, but costs the next morning's errand. There are three at most, and they
+  want a peanut each or one piece of cheese, as the page says when you're short.
 - **Neighbors.** You get 3 peanuts each morning, and 1 from each neighbor who is missing nothing. The
   others lose a heart. The first return of each thing earns a piece of cheese.
+- **Favors.** Once a night, after any youngsters have gone, one neighbor will fetch you a piece in
+  return for junk. Choose it on their card, and you're shown which junk would go before you agree.
+  N never asks for one, and unused nights aren't saved up.
+  - Mrs. Okafor fetches from the wall and her porch, Luis from his café and the pond, and Mr. Bell
+    from his shed and the kiln. Each helps only while missing nothing, and with at least one heart.
+  - The piece has to be nobody's, in its spot, and still needed after counting those on your shelf.
+    It comes to your shelf at once, and leaves its gap.
+  - The price is 3 pieces of junk, plus 1 for each theft from that neighbor in this game, even if you
+    gave the thing back, and even in a game that was saved before there were favors.
+  - Junk is anything on your shelf that nobody owns and no empty slot takes. What's first in the
+    lane's list goes first, and hangs in that neighbor's wind chime for good, where she never goes.
+  - A favor is neither a trade nor a theft. It uses no food or errand, and teaches her nothing.
 - **The end.** You can't lose. There are rosettes for finishing by day 8, for 4 thefts or fewer, and
   for losing no hearts.
 
