@@ -49,6 +49,8 @@ pub fn a(trinket: Trinket) -> Text {
 
 pub fn peanuts(count: Int) -> Text { count.with_noun("peanut", "peanuts") }
 
+pub fn junk(count: Int) -> Text { count.with_noun("piece of junk", "pieces of junk") }
+
 // Gives "a", "a and b" or "a, b and c".
 pub fn listed(items: [Text]) -> Text {
   if items.size < 2 { return items.join("") }

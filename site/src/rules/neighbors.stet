@@ -43,6 +43,12 @@ pub fn Goodwill.extra_effort(self, id: Size) -> Int {
   @returns.count(other => other == id) * effort_per_return
 }
 
+// Whatever was stolen has either been given back or is still missed, so a saved game needs no tally.
+pub fn Goodwill.thefts_from(self, stock: Goods, neighbor: Neighbor) -> Int {
+  given_back = @returns.count(id => stock.trinkets.get(id)?.kind.owner == neighbor)
+  Int(given_back) + missed_by(stock, neighbor).size
+}
+
 pub fn missed_by(stock: Goods, neighbor: Neighbor) -> List<Size> {
   claim every id, trinket in stock.trinkets {
     if trinket.kind.owner == neighbor and stock.places[id] != :home { result.has(id) }

@@ -14,6 +14,21 @@ pub fn play_out(player: Player, pattern: Pattern, seed: Int) -> Game {
   state
 }
 
+// Plays as a miser who gives things back at once, until the given night has fallen.
+pub fn play_until_night(edit state: Game, night: Int) {
+  while not state.is_won() and not (state.day == night and state.stage is :night(_)) {
+    stolen = state.goods.at(:shelf).first_where(id => state.allows(:give_back(id)))
+    state.play(if stolen is some(id) { :give_back(id) } else { next_move(:miser, state) })
+  }
+}
+
+// The game that everyone starts with, played in that way.
+pub fn first_game_on_night(night: Int) -> Game {
+  var state = Game(:poppy, 5)
+  play_until_night(edit state, night)
+  state
+}
+
 pub fn next_move(player: Player, state: Game) -> Move {
   for id in state.goods.at(:shelf) {
     if state.allows(:set_piece(id)) { return :set_piece(id) }

@@ -2,6 +2,7 @@
 import icons { Icon }
 import ../art/portraits { Portrait }
 import ../art/trinket_art { Thumbnail }
+import ../rules/favors
 import ../rules/lane { Neighbor }
 import ../rules/neighbors { max_hearts }
 import ../rules/trinkets { Kind }
@@ -59,6 +60,7 @@ view Card(neighbor: Neighbor) {
         "{words.capitalized(trinket.title())}, {words.place_name(session.now.goods.places[id])}"
       </p>
     }
+    <p class="price">"A favor costs {words.junk(favors.price(session.now, neighbor))}."</p>
   </article>
 }
 

@@ -20,6 +20,16 @@ test "a stolen stamp is missed until you give it back, which fills its gap and e
   expect pantry(tab) == ["worth 1 · 0 left", "worth 3 · 1 left"]
 }
 
+test "each neighbor's price shows by day, and a theft raises it for good" {
+  tab = open_at_theft()
+  prices = [3, 3, 4].map(count => "A favor costs {count} pieces of junk.")
+  expect tab.texts(css(".price")) == prices
+
+  pay(tab, 0, cheese: 1)
+  tab.click("Give it back to Mr. Bell")
+  expect tab.texts(css(".price")) == prices
+}
+
 test "keeping the stamp overnight costs one of Mr. Bell's hearts, and his peanut" {
   tab = open_at_theft()
   pay(tab, 0, cheese: 1)
