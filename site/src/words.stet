@@ -31,15 +31,19 @@ pub fn whereabouts(trinket: Trinket, place: Place) -> Text {
     :shelf => "{name} was here. It’s on your shelf."
     :nest(_) => "{name} was here. It’s in her nest."
     :mosaic(_) => "{name} was here. It’s in your mosaic."
+    :chime(_) => "{name} was here. It’s {place_name(place)}."
   }
 }
 
-pub table place_name(place: Place) -> Str {
-  :home      => "still there"
-  :magpie    => "with the magpie"
-  :shelf     => "on your shelf"
-  :nest(_)   => "in her nest"
-  :mosaic(_) => "in your mosaic"
+pub fn place_name(place: Place) -> Text {
+  match place {
+    :home => "still there"
+    :magpie => "with the magpie"
+    :shelf => "on your shelf"
+    :nest(_) => "in her nest"
+    :mosaic(_) => "in your mosaic"
+    :chime(neighbor) => "in {neighbor.title}’s wind chime"
+  }
 }
 
 // Gives "a blue tile", or "Luis’s silver teaspoon".

@@ -1,10 +1,82 @@
 // What a neighbor will fetch for you at night, and how much junk it costs.
 import ./game { Game }
 import ./lane { Neighbor }
+import ./neighbors
 
 pub const base_price = 3
+
+// Why a neighbor can't help.
+pub type Refusal =
+  | not_night
+  | already_asked
+  | no_hearts
+  | missing_something
+  | nothing_to_fetch
+  | too_little_junk
 
 // The price is in pieces of junk.
 pub fn price(state: Game, neighbor: Neighbor) -> Int {
   base_price + state.goodwill.thefts_from(state.goods, neighbor)
+}
+
+// The junk on your shelf, in the lane's order.
+pub fn junk(state: Game) -> List<Size> {
+  var found = List<Size>()
+  for id, trinket in state.goods.trinkets {
+    is_useless = trinket.kind.owner is none and state.free_slot(id) is none
+    if state.goods.places[id] == :shelf and is_useless { found.push(id) }
+  }
+
+  found
+}
+
+// The junk that this neighbor would take.
+pub fn payment(state: Game, neighbor: Neighbor) -> List<Size> {
+  var first = junk(state)
+  first.truncate(price(state, neighbor))
+  first
+}
+
+// What this neighbor could fetch, if they were willing.
+pub fn pieces(state: Game, neighbor: Neighbor) -> List<Size> {
+  var found = List<Size>()
+  for id, trinket in state.goods.trinkets {
+    is_there = trinket.site.fetcher == neighbor and state.goods.places[id] == :home
+    if is_there and is_needed(state, id) { found.push(id) }
+  }
+
+  found
+}
+
+// Whether an empty slot would be left for it, once the pieces on your shelf had been set.
+fn is_needed(state: Game, id: Size) -> Bool {
+  (stock, slots) = (state.goods, state.pattern.slots())
+  example = slots[state.free_slot(id) else return false]
+  var gaps = 0, in_hand = 0
+  for index, slot in slots {
+    if slot.takes(stock.trinkets[id]) and not stock.places.has(:mosaic(index)) { gaps += 1 }
+  }
+
+  for other, trinket in stock.trinkets {
+    if stock.places[other] == :shelf and example.takes(trinket) { in_hand += 1 }
+  }
+
+  gaps > in_hand
+}
+
+// A reason that you can't mend comes before one that you can.
+pub fn refusal(state: Game, neighbor: Neighbor) -> Refusal? {
+  if state.stage is not :night(_) { return :not_night }
+  if state.goods.favors.any(favor => favor.night == state.day) { return :already_asked }
+  if state.goodwill.hearts(neighbor) == 0 { return :no_hearts }
+  if not neighbors.missed_by(state.goods, neighbor).is_empty() { return :missing_something }
+  if pieces(state, neighbor).is_empty() { return :nothing_to_fetch }
+  if junk(state).size < price(state, neighbor) { return :too_little_junk }
+  none
+}
+
+pub fn can_fetch(state: Game, piece: Size) -> Bool {
+  trinket = state.goods.trinkets.get(piece) else return false
+  neighbor = trinket.site.fetcher
+  refusal(state, neighbor) is none and pieces(state, neighbor).has(piece)
 }

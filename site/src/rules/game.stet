@@ -3,8 +3,9 @@ import json { Json }
 import ./begging { Beggars, Softness }
 import ./counting
 import ./errands { Errand, Sighting }
+import ./favors
 import ./food { Food, Reward, saucer_limit }
-import ./goods { Goods }
+import ./goods { Favor, Goods }
 import ./haggling
 import ./lane { nest_effort }
 import ./mosaic { Pattern }
@@ -39,6 +40,7 @@ pub type Move =
   | sleep
   | set_piece(trinket: Size)
   | give_back(trinket: Size)
+  | ask_favor(piece: Size)
 
 pub type Game {
   pub readonly pattern: Pattern,
@@ -66,16 +68,27 @@ pub type Game {
     }
   }
 
-  // She never goes after anything that's yours.
-  claim if @stage is :flying_out(id) { not @goods.places[id].is_yours() }
+  // No chime has a neighbor's thing in it, or anything that the mosaic could use.
+  // allow(slow-guard): A lane has only 36 trinkets.
+  claim every id, trinket in @goods.trinkets {
+    if @goods.places[id] is :chime(_) {
+      trinket.kind.owner is none and every index, slot in @pattern.slots() {
+        not slot.takes(trinket) or @goods.places.has(:mosaic(index))
+      }
+    }
+  }
+
+  // She never goes after anything that's yours, or in a chime.
+  claim if @stage is :flying_out(id) { not @goods.places[id].is_safe() }
   // The deal that's announced is her latest trade.
   claim if @stage is :traded(id) { @goods.trades.last()?.trinket == id }
-  // A thing has gone back once for each time that she sold it, unless you still have it. So its
-  // returns tell her nothing that her trades don't.
+  // A thing has gone back once for each time that it came to you, unless you still have it or it's
+  // in a chime. What a favor brings never goes back, so returns tell her nothing that trades don't.
   // allow(slow-guard): A lane has only 36 trinkets.
   claim every id in 0..@goods.places.size {
-    @goodwill.times_returned(id) + Int(@goods.places[id].is_yours())
+    @goodwill.times_returned(id) + Int(@goods.places[id].is_safe())
       == @goods.trades.count(trade => trade.trinket == id)
+        + @goods.favors.count(favor => favor.piece == id)
   }
 
   // The rest are claims of `play`, and of any other way to change a game that's added later.
@@ -136,6 +149,7 @@ pub fn Game.allows(self, move: Move) -> Bool {
     :sleep => @stage is :night(_)
     :set_piece(id) => @is_on_shelf(id) and @free_slot(id) is not none
     :give_back(id) => @is_on_shelf(id) and @goods.trinkets[id].kind.owner is not none
+    :ask_favor(piece) => favors.can_fetch(self, piece)
   }
 }
 
@@ -322,6 +336,7 @@ pub fn Game.play(edit self, move: Move) {
     (:sleep, :night(is_brood_hungry)) => @sleep(is_brood_hungry)
     (:set_piece(id), _) => if @free_slot(id) is some(slot) { @goods.move(id, :mosaic(slot)) }
     (:give_back(id), _) => @give_back(id)
+    (:ask_favor(piece), _) => @ask_favor(piece)
     else => panic("a move was allowed out of turn")
   }
 }
@@ -476,6 +491,14 @@ fn Game.give_back(edit self, id: Size) {
   @goods.move(id, :home)
   @goods.stock(@goodwill.reward_for(id))
   @goodwill.note_return(id)
+}
+
+fn Game.ask_favor(edit self, piece: Size) {
+  proved require favors.can_fetch(self, piece)
+
+  neighbor = @goods.trinkets[piece].site.fetcher
+  junk = favors.payment(self, neighbor)
+  @goods.swap(Favor { piece, night: @day }, junk, neighbor)
 }
 
 fn Game.carry_on(edit self) {

@@ -135,3 +135,16 @@ test "a last offer that's too low loses the trinket, but no food" {
   for move in [one_peanut, one_peanut] { game.play(move) }
   expect game.goods.places[id] == :nest(1) and game.goods.pantry == pantry
 }
+
+// As if you had bought all the junk that's in its spot, for a peanut each.
+pub fn with_all_junk(take game: Game) -> Game {
+  for id in game.goods.at(:home) {
+    if game.goods.trinkets[id].kind.owner is none and game.free_slot(id) is none {
+      game.goods.stock(Food { peanuts: 1 })
+      game.goods.move(id, :magpie)
+      game.goods.exchange(id, Food { peanuts: 1 }, :first_offer)
+    }
+  }
+
+  game
+}

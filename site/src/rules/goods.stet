@@ -1,25 +1,41 @@
 // Where every trinket and every peanut is. Only this file can move either.
 import json { Json }
 import ./food { Food, saucer_limit }
+import ./lane { Neighbor }
 import ./trades { Haggle, Trade }
 import ./trinkets { Place, Trinket }
+
+// A piece that a neighbor fetched for you, and the day on whose night you asked.
+pub data Favor { piece: Size, night: Int }
 
 pub type Goods {
   pub readonly trinkets: List<Trinket>,
   pub readonly places: List<Place>,
   pub readonly pantry: Food = Food {},
   pub readonly trades: List<Trade> = [],
+  pub readonly favors: List<Favor> = [],
   received: Int = 0,
   begged: Int = 0,
 }
   // Each trinket has exactly one place.
   claim @places.size == @trinkets.size
-  // You have nothing that you didn't trade for.
+  // Whatever you have, or have hung in a chime, came by a trade or a favor.
   // allow(slow-guard): A lane has only 36 trinkets.
   claim every id in 0..@places.size {
-    if @places[id].is_yours() {
-      any trade in @trades { trade.trinket == id }
+    if @places[id].is_safe() {
+      @trades.any(trade => trade.trinket == id) or @favors.any(favor => favor.piece == id)
     }
+  }
+  // A piece that was fetched for you is nobody's, and never comes within her reach again.
+  claim every favor in @favors {
+    favor.piece < @places.size
+      and @places[favor.piece].is_safe()
+      and @trinkets[favor.piece].kind.owner is none
+  }
+  // No night has two favors.
+  // allow(slow-guard): A lane has only 36 trinkets.
+  claim every later in 0..@favors.size {
+    every earlier in 0..later { @favors[earlier].night != @favors[later].night }
   }
   // She remembers each trade's trinket as it really looks.
   claim every trade in @trades {
@@ -28,6 +44,7 @@ pub type Goods {
   // All the food that you've had is in the pantry, was paid in a trade or went to the youngsters.
   claim @received == @pantry.value() + @trades.sum(trade => trade.reward) + @begged
 
+pub Favor is Json
 pub Goods is Json
 
 pub fn Goods.new(take scattered: List<Trinket>) -> Goods {
@@ -63,9 +80,11 @@ pub fn Goods.give_away(edit self, meal: Food) {
   @begged += meal.value()
 }
 
-// This can't make a trinket yours. That takes an exchange.
+// This can't make a trinket yours, or hang it in a chime. Those take an exchange or a favor.
 pub fn Goods.move(edit self, id: Size, to: Place) {
   proved require id < @places.size and (@places[id].is_yours() or not to.is_yours())
+  proved require @places[id] is not :chime(_) and to is not :chime(_)
+  proved require to.is_safe() or not @favors.any(favor => favor.piece == id)
 
   @places[id] = to
 }
@@ -77,4 +96,14 @@ pub fn Goods.exchange(edit self, id: Size, payment: Food, haggle: Haggle) {
   @places[id] = :shelf
   @pantry = @pantry.minus(payment)
   @trades.push(Trade { trinket: id, look: @trinkets[id].look(), reward: payment.value(), haggle })
+}
+
+pub fn Goods.swap(edit self, favor: Favor, junk: [Size], neighbor: Neighbor) {
+  proved require @places.get(favor.piece) == :home and @trinkets[favor.piece].kind.owner is none
+  proved require every id in junk { @places.get(id) == :shelf }
+  proved require every past in @favors { past.night != favor.night }
+
+  for id in junk { @places[id] = :chime(neighbor) }
+  @places[favor.piece] = :shelf
+  @favors.push(favor)
 }

@@ -14,11 +14,14 @@ pub fn play_out(player: Player, pattern: Pattern, seed: Int) -> Game {
   state
 }
 
-// Plays as a miser who gives things back at once, until the given night has fallen.
-pub fn play_until_night(edit state: Game, night: Int) {
+// Plays as a miser who gives things back at once, until the given night has fallen. The trinket
+// that's `kept` is left on the shelf.
+pub fn play_until_night(edit state: Game, night: Int, kept: Size? = none) {
   while not state.is_won() and not (state.day == night and state.stage is :night(_)) {
-    stolen = state.goods.at(:shelf).first_where(id => state.allows(:give_back(id)))
-    state.play(if stolen is some(id) { :give_back(id) } else { next_move(:miser, state) })
+    state.play(next_turn(:miser, state))
+    for id in state.goods.at(:shelf).filter(other => kept != other) {
+      for move in [Move.set_piece(id), :give_back(id)] { state.play(move) }
+    }
   }
 }
 
@@ -38,6 +41,11 @@ pub fn next_move(player: Player, state: Game) -> Move {
     if is_time and state.allows(:give_back(id)) { return :give_back(id) }
   }
 
+  next_turn(player, state)
+}
+
+// The next move, leaving the shelf as it is.
+pub fn next_turn(player: Player, state: Game) -> Move {
   match state.stage {
     :flying_out(_) => :pick_up
     :flying_back(_) => :land

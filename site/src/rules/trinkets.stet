@@ -32,7 +32,7 @@ pub data Trinket { kind: Kind, color: Color, site: Site }
 
 // A trinket is with the magpie from when she picks it up until she trades it or takes it to her
 // nest.
-pub type Place = home | magpie | shelf | nest(since_day: Int) | mosaic(slot: Size)
+pub type Place = home | magpie | shelf | nest(since_day: Int) | mosaic(slot: Size) | chime(Neighbor)
 
 pub Kind is Json
 pub Trinket is Json
@@ -47,3 +47,6 @@ pub fn Trinket.look(self) -> Look {
 pub fn Trinket.title(self) -> Text { "{@color.name} {@kind.noun}" }
 
 pub fn Place.is_yours(self) -> Bool { self is :shelf | :mosaic(_) }
+
+// The magpie never takes anything from these places.
+pub fn Place.is_safe(self) -> Bool { self is :shelf | :mosaic(_) | :chime(_) }

@@ -18,6 +18,7 @@ fn make_move(tab: BrowserTab, move: Move) {
       tab.click(css("#main-choice"))
     }
     :set_piece(id) | :give_back(id) => tab.click(css("#shelved-{id}"))
+    :ask_favor(_) => panic("this player asks no favors")
     :wave_off => tab.click("Wave her off")
     :shoo => tab.click("Shoo")
     :carry_on if tab.is_visible("Later") => tab.click("Later")

@@ -31,6 +31,7 @@ fn drawing_in_place(state: Game, id: Size) -> Text {
     :magpie => if state.stage is :flying_back(_) { ".magpie" } else { ".wares" }
     :shelf => ".shelf"
     :nest(_) => ".hoard"
+    :chime(neighbor) => ".chime-{neighbor.name}"
     :mosaic(index) => {
       slot = state.pattern.slots()[index]
       ".plaque [transform^='translate({slot.x} {slot.y})']"
@@ -83,6 +84,7 @@ test "whatever a tooltip says can be found with the keys" {
       :shelf => "on your shelf"
       :nest(_) => "in her nest"
       :mosaic(_) => "in your mosaic"
+      :chime(neighbor) => "in {neighbor.title}’s wind chime"
     }
 
     look = "{trinket.kind.shape.name}, {trinket.kind.shine.name}"
