@@ -1,6 +1,6 @@
 // Where things are in the view from the window.
 import ../rules/goods { Goods }
-import ../rules/lane { Site }
+import ../rules/lane { Neighbor, Site }
 import ../rules/scatter { spots_per_site }
 
 pub const width = 1000
@@ -25,6 +25,13 @@ table spots(site: Site) -> [(Int, Int); spots_per_site] {
 pub fn spot(id: Size, site: Site) -> Point {
   (x, y) = spots(site)[id % spots_per_site]
   Point { x, y }
+}
+
+// The middle of the bar of each neighbor's wind chime, and how far to its right the house is.
+pub table chime(neighbor: Neighbor) -> (Point, Int) {
+  :okafor => (Point { x: 314, y: 314 }, -28)
+  :luis   => (Point { x: 634, y: 284 }, -30)
+  :bell   => (Point { x: 714, y: 304 }, 76)
 }
 
 // Where she has to fly to fetch this trinket.

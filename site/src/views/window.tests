@@ -11,7 +11,10 @@ with test_tabs
 // She's flying back with one trinket, and there are others in every other sort of place.
 fn busy_game(pattern: Pattern) -> Game {
   var state = Game(pattern, 1)
-  while state.day < 5 { state.play(players.next_move(:miser, state)) }
+  players.play_until_night(edit state, 4)
+  state = game.with_all_junk(state)
+  for piece in 0..state.goods.trinkets.size { state.play(:ask_favor(piece)) }
+  state.play(:sleep)
   for _ in 0..2 {
     for move in [Move.pick_up, :land, :wave_off, :carry_on] { state.play(move) }
   }
@@ -46,13 +49,14 @@ test "each trinket is drawn as itself where it is, and its own spot has its gap 
   var state = busy_game(each(Pattern.poppy, Pattern.sailboat, Pattern.dragonfly))
   if each(false, true) { state.play(:land) }
   expect state.pieces_set() > 1 and state.goods.at(:shelf).size > 1
+  expect state.goods.find(place => place is :chime(_)).size >= 3
   expect state.goods.at(:nest(5)).size == 2 and state.goods.at(:magpie).size == 1
 
   tab = open_tab("/")
   tab.store(:unsent, "magpie", json.encode(state))
   tab.reload()
 
-  // The shelf or the nest may hold two that look alike.
+  // The shelf, the nest or a chime may hold two that look alike.
   drawings = List.filled_by(state.goods.trinkets.size, id => drawing_in_place(state, id))
   for id, trinket in state.goods.trinkets {
     expect tab.count(css(drawings[id])) == drawings.count(other => other == drawings[id])
