@@ -11,6 +11,13 @@ pub fn saved_game(tab: BrowserTab) -> Game? {
   json.try_decode<Game>(try tab.stored(:unsent, "magpie"))
 }
 
+pub fn open_game(state: Game) -> BrowserTab {
+  tab = open_tab("/")
+  tab.store(:unsent, "magpie", json.encode(state))
+  tab.reload()
+  tab
+}
+
 pub fn serve(tab: BrowserTab, peanuts: Int, cheese: Int = 0) {
   for _ in 0..peanuts { tab.click("Add peanut") }
   for _ in 0..cheese { tab.click("Add cheese") }

@@ -33,6 +33,7 @@ pub fn play(move: Move) {
   if @now != shown { return }
 
   if move is :give_back(id) and @now.allows(move) { toasts.show(story.thanks(@now, id)) }
+  if move is :ask_favor(id) and @now.allows(move) { toasts.show(story.delivery(@now, id)) }
   save_move(move)
   if @now.stage is not :bargaining(_, _) { @saucer = Food {} }
 }

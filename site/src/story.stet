@@ -1,7 +1,8 @@
 // Tells what's happening on the sill.
+import ./rules/favors { Refusal }
 import ./rules/forecast { Verdict }
 import ./rules/game { Game }
-import ./rules/goods { Goods }
+import ./rules/lane { Neighbor }
 import ./rules/looks { Feature, Look }
 import ./rules/neighbors
 import ./rules/tastes { Tastes, expected_reward, first_guess, taught_worth }
@@ -27,7 +28,7 @@ pub fn tell(state: Game) -> Passage {
         + "She may bring it back another day, for any price.",
     }
     :begging(count) => begging(count)
-    :night(is_brood_hungry) => night(state.goods, is_brood_hungry)
+    :night(is_brood_hungry) => night(state, is_brood_hungry)
   }
 }
 
@@ -141,7 +142,8 @@ fn begging(count: Int) -> Passage {
   }
 }
 
-fn night(stock: Goods, is_brood_hungry: Bool) -> Passage {
+fn night(state: Game, is_brood_hungry: Bool) -> Passage {
+  stock = state.goods
   worried = neighbors.worried(stock).map(neighbor => "{neighbor.title}")
   lane = if worried.is_empty() {
     "Nobody is missing a thing."
@@ -149,9 +151,18 @@ fn night(stock: Goods, is_brood_hungry: Bool) -> Passage {
     "{words.listed(worried)} will lie awake over what’s missing, and think the less of you."
   }
 
+  willing = Neighbor.all
+    .filter(neighbor => favors.refusal(state, neighbor) is none)
+    .map(neighbor => "{neighbor.title}")
+  favor = if willing.is_empty() {
+    ""
+  } else {
+    " Before bed, you could ask a favor of {words.listed(willing, last_joint: "or")}."
+  }
+
   breakfast = "You’ll have {peanuts(neighbors.morning_food(stock).peanuts)} more in the morning."
   worms = if is_brood_hungry { " The magpie won’t come until midday." } else { "" }
-  Passage { heading: "Night falls on Rowan Lane", body: "{lane} {breakfast}{worms}" }
+  Passage { heading: "Night falls on Rowan Lane", body: "{lane}{favor} {breakfast}{worms}" }
 }
 
 fn ending(state: Game) -> Passage {
@@ -176,4 +187,23 @@ pub fn thanks(state: Game, id: Size) -> Text {
   } else {
     "“Again?” says {owner.title}. There’s no cheese this time."
   }
+}
+
+// Why this neighbor can't do you a favor.
+pub fn excuse(state: Game, neighbor: Neighbor, reason: Refusal) -> Text {
+  match reason {
+    :not_night => "Favors are asked at night."
+    :already_asked => "You’ve had tonight’s favor."
+    :no_hearts => "{neighbor.title} has no hearts left, and won’t help."
+    :missing_something => "{neighbor.title} won’t help while missing something."
+    :nothing_to_fetch => "{neighbor.title} can’t fetch anything that you still need."
+    :too_little_junk =>
+      "You have too little junk: {favors.junk(state).size.with_noun("piece", "pieces")}."
+  }
+}
+
+// What happens when you ask for this piece.
+pub fn delivery(state: Game, id: Size) -> Text {
+  piece = state.goods.trinkets[id]
+  "{piece.site.fetcher.title} fetches {the(piece)}. It’s on your shelf."
 }

@@ -56,9 +56,9 @@ pub fn peanuts(count: Int) -> Text { count.with_noun("peanut", "peanuts") }
 pub fn junk(count: Int) -> Text { count.with_noun("piece of junk", "pieces of junk") }
 
 // Gives "a", "a and b" or "a, b and c".
-pub fn listed(items: [Text]) -> Text {
+pub fn listed(items: [Text], last_joint: Str = "and") -> Text {
   if items.size < 2 { return items.join("") }
-  "{items[..items.size - 1].join(", ")} and {items[items.size - 1]}"
+  "{items[..items.size - 1].join(", ")} {last_joint} {items[items.size - 1]}"
 }
 
 // Writes a number of crumbs in peanuts, as in "2.75".

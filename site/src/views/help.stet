@@ -1,6 +1,7 @@
 import widgets/dialog
 import widgets/shortcuts
 import ../keys
+import ../rules/favors { base_price }
 import ../rules/food { saucer_limit }
 import ../rules/rosettes { fair_day, theft_allowance }
 
@@ -23,6 +24,14 @@ pub view Help(on.close) {
         <b>"She doesn’t know what stealing is. "</b>
         "Get the neighbors their things back before bed. They’ll watch them more closely after "
         "that, which makes each one more effort to steal."
+      </p>
+      <p>
+        <b>"Junk buys favors. "</b>
+        "Once a night, after any youngsters have gone, choose a piece on a neighbor’s card. They’ll "
+        "fetch it for {base_price} pieces of junk, plus 1 for each theft from them, and hang the "
+        "junk in their wind chime for good. Junk is whatever on your shelf is nobody’s and fits no "
+        "empty slot. A neighbor helps only while missing nothing, and with at least one heart. The "
+        "magpie learns nothing from it."
       </p>
       <shortcuts.Sheet commands={keys.commands}/>
       <button class="primary" on.click={on.close()}>"Back to the sill"</button>

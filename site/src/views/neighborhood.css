@@ -9,4 +9,3 @@ q { font: italic 1rem / 1.25 var(--font-heading) }
 .full :global(svg) { fill: currentColor }
 
 .missing { display: flex; align-items: center; gap: .25rem; font-size: .82rem; color: var(--bad); --thumbnail: 1.4rem }
-.price { font-size: .82rem; color: var(--muted-foreground) }

@@ -1,13 +1,13 @@
-// A card for each neighbor, with how they feel and what they're missing.
+// A card for each neighbor, with how they feel, what they're missing and what they could fetch.
 import icons { Icon }
 import ../art/portraits { Portrait }
 import ../art/trinket_art { Thumbnail }
-import ../rules/favors
 import ../rules/lane { Neighbor }
 import ../rules/neighbors { max_hearts }
 import ../rules/trinkets { Kind }
 import ../session
 import ../words
+import ./asking { Terms }
 
 table complaint(kind: Kind) -> Str {
   :door_key    => "I had to climb in the window. At my age!"
@@ -60,7 +60,7 @@ view Card(neighbor: Neighbor) {
         "{words.capitalized(trinket.title())}, {words.place_name(session.now.goods.places[id])}"
       </p>
     }
-    <p class="price">"A favor costs {words.junk(favors.price(session.now, neighbor))}."</p>
+    <Terms neighbor={neighbor}/>
   </article>
 }
 

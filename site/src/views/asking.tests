@@ -1,0 +1,148 @@
+import json
+import test_tabs { BrowserTab, css, open_blank_tab, open_tab, role, wait }
+import ../helpers { body, heading, open_game, pantry, saved_game }
+import ../rules/favors { gold_marble, red_chip_at_cafe, save_from_before_favors }
+import ../rules/game { with_all_junk }
+import ../rules/players { first_game_on_night }
+
+with test_tabs
+
+const ask_for_marble = "Ask Luis for the gold marble from the duck pond"
+
+fn shelf(tab: BrowserTab) -> Int { tab.count(css(".shelf .trinket")) }
+
+fn in_chimes(tab: BrowserTab) -> List<Int> {
+  Neighbor.all.map(neighbor => tab.count(css(".chime-{neighbor.name} .trinket")))
+}
+
+fn ask(tab: BrowserTab, piece: Size) {
+  tab.click(css("#favor-{piece}"))
+  tab.click("Make the swap")
+}
+
+test "on night 2 each neighbor says that you have too little junk" {
+  tab = open_game(first_game_on_night(2))
+  expect tab.texts(css(".price")) == [4, 3, 3].map(count => "A favor costs {count} pieces of junk.")
+  expect tab.texts(css(".excuse")) == List.filled(3, Text("You have too little junk: 2 pieces."))
+  expect tab.count(css(".pieces")) == 0 and not body(tab).contains("favor")
+}
+
+test "in a game from before there were favors, Luis swaps the gold marble for the junk that's shown" {
+  tab = open_tab("/")
+  tab.store(:unsent, "magpie", save_from_before_favors)
+  tab.reload()
+  expect tab.texts(css(".price")) == [6, 3, 3].map(count => "A favor costs {count} pieces of junk.")
+  expect tab.count(css(".chime")) == 3 and in_chimes(tab) == [0, 0, 0]
+  expect body(tab).contains("Before bed, you could ask a favor of Luis or Mr. Bell.")
+
+  tab.click(ask_for_marble)
+  expect tab.texts(css(".payment li")) == ["Violet glass chip", "Silver toy block", "Violet marble"]
+  expect shelf(tab) == 4
+  tab.click("Make the swap")
+  expect tab.is_visible("Luis fetches the gold marble. It’s on your shelf.")
+
+  if each(false, true) { tab.reload() }
+  expect in_chimes(tab) == [0, 3, 0] and shelf(tab) == 2
+  expect tab.is_visible(role(:img, "White crayon"))
+    and tab.is_visible(css("#shelved-{gold_marble}"))
+  expect tab.count(css(`.spot[data-tip="The gold marble was here. It’s on your shelf."] .gap`)) == 1
+  expect pantry(tab) == ["worth 1 · 12 left", "worth 3 · 4 left"]
+  expect tab.texts(css(".plan strong")) == ["Mr. Bell’s gold pocket watch"]
+  expect tab.texts(css(".excuse")) == List.filled(3, Text("You’ve had tonight’s favor."))
+  expect tab.count(css(`.spot[data-tip$="It’s in Luis’s wind chime."] .gap`)) == 3
+}
+
+test "Luis says why he won't help, and offers five things once he has his spoon back" {
+  tab = open_game(favors.night_6_with_spoon_kept())
+  expect tab.texts(css(".neighbor-luis .excuse")) == ["Luis won’t help while missing something."]
+
+  tab.click("Give it back to Luis")
+  expect tab.texts(css(".neighbor-luis .pieces span")) == [
+    "Green crystal from Luis’s café",
+    "Red glass chip from Luis’s café",
+    "Gold bottle cap from the duck pond",
+    "Gold marble from the duck pond",
+    "Blue tile from the duck pond",
+  ]
+}
+
+test "a neighbor with no hearts, or with nothing to fetch, says so" {
+  var state = favors.night_6_with_spoon_kept()
+  players.play_until_night(edit state, 9, kept: favors.sugar_spoon)
+  expect open_game(state).texts(css(".excuse"))[..2] == [
+    "Mrs. Okafor can’t fetch anything that you still need.",
+    "Luis has no hearts left, and won’t help.",
+  ]
+}
+
+test "when Luis fetches what she was going for, the forecast moves on, and comes true" {
+  tab = open_game(first_game_on_night(7))
+  expect tab.attribute(css(".route circle"), "cx") == "644"
+  ask(tab, red_chip_at_cafe)
+  expect tab.attribute(css(".route circle"), "cx") == "724"
+  tab.click("Go to bed")
+  expect body(tab) == "She’s making straight for Mr. Bell’s shed."
+  expect tab.count(css(".price")) == 3 and tab.count(css(".pieces, .excuse")) == 0
+}
+
+test "a favor can bring the last piece" {
+  tab = open_game(first_game_on_night(10))
+  ask(tab, favors.red_crystals_at_kiln[1])
+  tab.click("Red crystal: Set it in the mosaic")
+  expect body(tab).starts_with("It took 10 days and 30 trades. She stole 9 times")
+  expect shelf(tab) == 4 and tab.count(css(".pieces, .excuse")) == 0
+}
+
+test "a favor can be asked, and its piece set, with the keys alone" {
+  set_time_limit(120s)
+  tab = open_game(first_game_on_night(4))
+  for _ in 0..20 {
+    if not tab.is_focused(ask_for_marble) { tab.press("tab") }
+  }
+
+  for key in ["enter", "tab", "enter"] { tab.press(key) }
+  expect in_chimes(tab) == [0, 3, 0] and tab.is_focused(css("#shelved-{gold_marble}"))
+  tab.press("enter")
+  expect saved_game(tab)?.goods.places.get(gold_marble) is some(:mosaic(_))
+}
+
+test "N never asks for a favor, and backing out of one changes nothing" {
+  state = first_game_on_night(4)
+  tab = open_game(state)
+  tab.click(ask_for_marble)
+  for key in ["n", "enter"] { tab.press(key) }
+  if each(false, true) { tab.press("escape") } else { tab.click("Keep my junk") }
+  expect saved_game(tab) == state and tab.is_focused(ask_for_marble)
+
+  tab.press("n")
+  expect heading(tab) == "Off she goes" and shelf(tab) == 4
+}
+
+test "two tabs can't each have a favor in one night" {
+  is_heard = each(true, false)
+  var state = with_all_junk(first_game_on_night(4))
+  tab = open_game(state)
+  tab.click(css("#favor-{favors.red_crystals_at_kiln[0]}"))
+  state.play(:ask_favor(gold_marble))
+  tab.store(:unsent, "magpie", json.encode(state), is_heard: is_heard)
+  if not is_heard { tab.click("Make the swap") }
+  expect saved_game(tab) == state and in_chimes(tab) == [0, 3, 0] and tab.count(css("dialog")) == 0
+}
+
+test "a favor can be asked on a phone" {
+  set_time_limit(120s)
+  tab = open_blank_tab()
+  tab.add_touch_screen()
+  tab.resize(360, 640)
+  tab.visit("/")
+  tab.store(:unsent, "magpie", json.encode(with_all_junk(first_game_on_night(4))))
+  tab.reload()
+  expect not tab.overflows_horizontally(css("html"))
+
+  tab.tap(css(".neighbor-okafor .pieces li:first-child button"))
+  button = tab.bounding_box("Make the swap")
+  expect button.y + button.height <= 640.0 and not tab.overflows_horizontally(css("dialog"))
+  wait(1s)
+  tab.tap("Make the swap")
+  expect in_chimes(tab) == [6, 0, 0]
+}
