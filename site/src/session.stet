@@ -26,6 +26,9 @@ pub var saucer = Food {}
 
 pub live plan = forecast.next_errand(@now, @saucer)
 
+// If your offer would send her away, her plan is made with the trinket in her nest, and not yours.
+pub live planned_from = forecast.starting_point(@now, @saucer)
+
 pub fn play(move: Move) {
   // If this tab has missed another's moves, your choice was about something else, and is dropped.
   shown = @now

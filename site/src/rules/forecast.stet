@@ -10,9 +10,23 @@ pub data Shift { key feature: Feature, before: Worth, after: Worth }
 
 pub type Verdict = piece | junk | owned
 
-// Her trades as they would be if she accepted what's on the saucer.
+// Whether this is your last offer, and too low for her.
+pub fn would_leave(take state: Game, saucer: Food) -> Bool {
+  if state.stage is not :bargaining(_, _) { return false }
+  state.play(:offer(saucer))
+  state.stage is :flown_off(_)
+}
+
+// The game to look ahead from, in which she has already gone if this offer would send her away.
+pub fn starting_point(take state: Game, saucer: Food) -> Game {
+  if would_leave(state, saucer) { state.play(:offer(saucer)) }
+  state
+}
+
+// Her trades as they would be if she accepted what's on the saucer, unless she would leave instead.
 pub fn history_with(state: Game, saucer: Food) -> List<Trade> {
   var history = state.goods.trades
+  if would_leave(state, saucer) { return history }
   if state.stage is :bargaining(id, _) and Reward.of(saucer.value()) is some(reward) {
     history.push(Trade { trinket: id, look: state.goods.trinkets[id].look(), reward })
   }
@@ -41,7 +55,7 @@ pub fn next_errand(state: Game, saucer: Food) -> Errand? {
   match state.stage {
     :flying_out(_) | :flying_back(_) => none
     :bargaining(_, _) if saucer.value() == 0 => none
-    else => errands.choose(history_with(state, saucer), state.sightings())
+    else => errands.choose(history_with(state, saucer), starting_point(state, saucer).sightings())
   }
 }
 

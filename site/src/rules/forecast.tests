@@ -20,6 +20,29 @@ test "if she accepts an offer, she learns and does what was forecast" (
   }
 }
 
+test "she leaves just when that was forecast, learns nothing, and goes where was forecast" (
+  pattern: Pattern,
+  seed: u16,
+) {
+  set_time_limit(120s)
+  var state = Game(pattern, seed)
+  while state.day < 5 and not state.is_won() {
+    for peanuts in 1..=3 {
+      saucer = Food { peanuts }
+      var tried = state
+      tried.play(:offer(saucer))
+      has_left = tried.goods.at(:nest(state.day)).size > state.goods.at(:nest(state.day)).size
+      expect would_leave(state, saucer) == has_left
+      if has_left {
+        expect lesson(state, saucer).all(shift => shift.after == shift.before)
+        expect where_she_goes(tried) == next_errand(state, saucer)?.trinket
+      }
+    }
+
+    state.play(players.next_move(:spendthrift, state))
+  }
+}
+
 fn where_she_goes(take state: Game) -> Size? {
   for move in [game.Move.carry_on, :shoo, :sleep] { state.play(move) }
   state.stage.subject()

@@ -7,6 +7,7 @@ import ../words
 pub view Lesson() {
   live shifts = forecast.lesson(session.now, session.saucer)
   live is_bargaining = session.now.stage is :bargaining(_, _)
+  live would_leave = forecast.would_leave(session.now, session.saucer)
 
   if @shifts.is_empty() and session.plan is none { return }
   <div class="lesson">
@@ -21,12 +22,22 @@ pub view Lesson() {
         <Thumbnail trinket={trinket}/>
         <p>
           <small>
-            if @is_bargaining { "If she accepts, she’ll go after" } else { "Next, she’ll go after" }
+            if @would_leave {
+              "That’s too low. She’ll leave, and then go after"
+            } else if @is_bargaining {
+              "If she accepts, she’ll go after"
+            } else {
+              "Next, she’ll go after"
+            }
           </small>
           <strong>{words.a(trinket)}</strong>
         </p>
-        <VerdictBadge verdict={forecast.verdict(session.now, errand.trinket)}/>
+        <VerdictBadge verdict={forecast.verdict(session.planned_from, errand.trinket)}/>
       </div>
+    } else if @would_leave {
+      <small class="plan">
+        "That’s too low. She’ll leave, with nothing else to fetch just now."
+      </small>
     } else if session.saucer.value() > 0 or not @is_bargaining {
       <small class="plan">"There’s nothing else for her to fetch just now."</small>
     } else {

@@ -1,5 +1,7 @@
-import test_tabs { css, open_tab }
+import test_tabs { BrowserTab, css, open_tab }
 import ../helpers { await_visit, body, heading, open_at_theft, pay, serve }
+import ../rules/game { Game }
+import ../rules/players
 
 with test_tabs
 
@@ -45,4 +47,41 @@ test "a trade that put her off blue isn't blamed for her liking it" {
   tab.click("Set it in the mosaic")
   await_visit(tab)
   expect body(tab).ends_with("to prize blue things when you paid 6 for the blue tile.")
+}
+
+// A spendthrift has just offered a single peanut on this visit, and she's holding out.
+fn open_at_last_offer(seed: Int, day: Int, errand: Int) -> BrowserTab {
+  var state = Game(:poppy, seed)
+  while (state.day, state.errands_today) != (day, errand) or state.stage is not :bargaining(_, _) {
+    state.play(players.next_move(:spendthrift, state))
+  }
+
+  tab = helpers.open_game(state)
+  pay(tab, 1)
+  tab
+}
+
+const leaving = "That’s too low. She’ll leave, and then go after"
+
+test "a last offer that's too low is forecast to teach nothing, and to send her away" {
+  tab = open_at_last_offer(3, 7, 3)
+  expect heading(tab) == "She’s holding out for 5"
+  serve(tab, 3)
+  expect tab.texts(css(".plan small")) == ["If she accepts, she’ll go after"]
+  expect tab.count(css(".figures b")) > 0
+
+  tab.click("Take back peanut")
+  expect tab.texts(css(".plan small")) == [leaving] and tab.count(css(".figures b")) == 0
+
+  // It's her last errand today, so she'll be back for this very thing, which will be in her nest.
+  expect tab.attribute(css(".route circle"), "cx") == "660"
+  forecast = tab.texts(css(".plan strong"))
+  tab.click("Raise to 3")
+  expect heading(tab) == "No deal" and tab.texts(css(".plan strong")) == forecast
+}
+
+test "a piece that she'll leave with doesn't make the next one like it junk" {
+  tab = open_at_last_offer(1, 6, 2)
+  expect tab.texts(css(".plan :is(small, .badge)")) == [leaving, "Fits"]
+  expect tab.count(css(".route.to-piece")) == 1
 }

@@ -64,9 +64,9 @@ pub view Route() {
   errand = session.plan else return
   pose = pose_of(session.now)
   (from_x, from_y) = (F64(pose.at.x) - 40.0 * pose.size, F64(pose.at.y) - 130.0 * pose.size)
-  to = layout.destination(session.now.goods, errand.trinket)
+  to = layout.destination(session.planned_from.goods, errand.trinket)
 
-  <g class="route to-{forecast.verdict(session.now, errand.trinket).name}">
+  <g class="route to-{forecast.verdict(session.planned_from, errand.trinket).name}">
     <path d="M{from_x} {from_y}C{from_x} {from_y - 90.0} {to.x} {to.y - 110} {to.x} {to.y - 25}"/>
     <circle cx={to.x} cy={to.y} r="24"/>
   </g>
