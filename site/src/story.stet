@@ -1,7 +1,9 @@
 // Tells what's happening on the sill.
+import ./rules/begging { brood_size }
 import ./rules/favors { Refusal }
 import ./rules/forecast { Verdict }
 import ./rules/game { Game }
+import ./rules/haggling { max_nerve, nerve }
 import ./rules/lane { Neighbor }
 import ./rules/looks { Feature, Look }
 import ./rules/neighbors
@@ -20,14 +22,14 @@ pub fn tell(state: Game) -> Passage {
       body: "She has {the(state.goods.trinkets[id])} in her beak.",
     }
     :bargaining(id, none) => arrival(state, id)
-    :bargaining(id, some(_)) => holding_out(state.asking_price(id))
+    :bargaining(id, some(_)) => holding_out(state, id)
     :traded(id) => deal(state, id)
     :flown_off(id) => Passage {
       heading: "No deal",
       body: "You keep your food, and she takes {the(state.goods.trinkets[id])} to her nest. "
         + "She may bring it back another day, for any price.",
     }
-    :begging(count) => begging(count)
+    :begging(count) => begging(count, state.allows(:feed))
     :night(is_brood_hungry) => night(state, is_brood_hungry)
   }
 }
@@ -60,7 +62,10 @@ table appraisal(verdict: Verdict) -> Str {
 }
 
 fn motive(state: Game, id: Size) -> Text {
-  if state.unsold.has(id) { return "She has brought it back, and will take any offer." }
+  if state.unsold.has(id) {
+    return "It’s from her nest, and may keep coming back until you buy it. She will take any offer."
+  }
+
   (feature, trade) = blame(state.goods.trades, state.goods.trinkets[id].look())
     else return "Your trades pointed to nothing better, so she’s trying her luck."
 
@@ -100,11 +105,13 @@ fn blame(history: [Trade], look: Look) -> (Feature, Trade)? {
   panic("she prizes only what a trade has raised")
 }
 
-fn holding_out(price: Int) -> Passage {
+fn holding_out(state: Game, id: Size) -> Passage {
+  can_grow_bolder = nerve(state.goods.trades) < max_nerve
+  warning = if can_grow_bolder { " If you raise yours, she’ll be bolder next time." } else { "" }
   Passage {
-    heading: "She’s holding out for {price}",
+    heading: "She’s holding out for {state.asking_price(id)}",
     body: "She has learned that you can do better. You get one last offer, and she’ll come down "
-      + "by one peanut, no more. If you raise yours, she’ll be bolder next time.",
+      + "by one peanut, no more.{warning}",
   }
 }
 
@@ -130,14 +137,22 @@ fn fate(state: Game, id: Size) -> Text {
   }
 }
 
-fn begging(count: Int) -> Passage {
+fn begging(count: Int, can_feed: Bool) -> Passage {
+  feeding = if not can_feed {
+    "Her young want {peanuts(count)} or a piece of cheese, and you have neither."
+  } else if count < brood_size {
+    "Feed her young, and more will come."
+  } else {
+    "That’s her whole brood. Feed them, and they’ll be back."
+  }
+
   Passage {
     heading: if count == 1 {
       "She has sent a youngster"
     } else {
       "She has sent {count} youngsters"
     },
-    body: "Word has reached the nest that you’re generous. Feed her young, and more will come. "
+    body: "Word has reached the nest that you’re generous. {feeding} "
       + "Shoo them, and she’ll spend tomorrow’s first errand digging for worms.",
   }
 }

@@ -106,6 +106,14 @@ fn after_a_generous_day() -> Game {
   after([three_peanuts] + next_visit + [three_peanuts] + next_visit + last_trade)
 }
 
+pub fn at_dusk(youngsters: Beggars, peanuts: Size) -> Game {
+  var game = after_a_generous_day()
+  game.goods.stock(Food { peanuts })
+  game.softness = 3 * youngsters
+  game.stage = :begging(youngsters)
+  game
+}
+
 test "three generous trades bring a youngster at dusk, and feeding it takes a peanut" {
   var game = after_a_generous_day()
   expect game.stage == :begging(1) and not game.allows(:feed)

@@ -1,5 +1,8 @@
 import test_tabs { BrowserTab, css, open_tab }
 import ../helpers { await_visit, body, heading, open_at_theft, pantry, pay, serve }
+import ../rules/game { Game }
+import ../rules/haggling
+import ../rules/players
 
 with test_tabs
 
@@ -70,6 +73,7 @@ test "with a bare pantry you can only wave her off, and she'll take a peanut for
   tab.click("Call it a day")
   await_visit(tab, button: "Go to bed")
   expect heading(tab) == "A blue tile" and body(tab).ends_with("will take any offer.")
+  expect body(tab).contains("may keep coming back until you buy it")
   pay(tab, 1)
   expect heading(tab) == "It’s a deal"
 }
@@ -79,6 +83,43 @@ test "a youngster can't be fed from a bare pantry" {
   pay(tab, 0, cheese: 1)
   tab.click("Later")
   expect tab.is_disabled("You haven’t enough food")
+  expect body(tab).contains("Her young want 1 peanut or a piece of cheese, and you have neither.")
+
+  tab.click("Blue stamp: Give it back to Mr. Bell")
+  expect body(tab).contains("Feed her young, and more will come.")
+}
+
+test "youngsters that you can't feed want a peanut each" {
+  tab = helpers.open_game(game.at_dusk(2, 1))
+  expect body(tab).contains("Her young want 2 peanuts or a piece of cheese")
+}
+
+test "more youngsters are promised only until all three have come" {
+  count = each(2, 3)
+  tab = helpers.open_game(game.at_dusk(count, 3))
+  expect body(tab).contains("more will come") == (count < 3)
+  expect tab.has_text(css(".habits"), "brings more") == (count < 3)
+}
+
+// The first time in a spendthrift's games that she holds out with this much nerve.
+fn holding_out_with(nerve: Int) -> Game {
+  for seed in 0..20 {
+    var state = Game(:poppy, seed)
+    while not state.is_won() {
+      is_holding_out = state.stage is :bargaining(_, some(_))
+      if is_holding_out and haggling.nerve(state.goods.trades) == nerve { return state }
+      state.play(players.next_move(:spendthrift, state))
+    }
+  }
+
+  panic("some game should have such a moment")
+}
+
+test "she's said to grow bolder only until her nerve is at its limit" {
+  nerve = each(5, 6)
+  tab = helpers.open_game(holding_out_with(nerve))
+  expect body(tab).contains("she’ll be bolder") == (nerve < 6)
+  expect tab.has_text(css(".habits"), "It grows") == (nerve < 6)
 }
 
 test "another blue square is called junk while the last one that you need is on the sill" {

@@ -84,14 +84,23 @@ view Habits() {
     <div>
       <h3>"Nerve: {@nerve} of {max_nerve}"</h3>
       <p class="muted">
-        "The more she has, the more she holds out for. It grows when you pay 3 or more, or raise "
-        "an offer. It shrinks when you stand firm and she gives in."
+        "The more she has, the more she holds out for. "
+        if @nerve < max_nerve {
+          "It grows when you pay 3 or more, or raise an offer. "
+        } else {
+          "It’s at its limit. "
+        }
+        "It shrinks when you stand firm and she gives in."
       </p>
     </div>
     <div>
       <h3>"Beggars at dusk: {@beggars}"</h3>
       <p class="muted">
-        "Every third trade of 3 or more brings another youngster, and feeding them brings more. "
+        if @beggars < begging.brood_size {
+          "Every third trade of 3 or more brings another youngster, and feeding them brings more. "
+        } else {
+          "That’s her whole brood. "
+        }
         "Shoo them, and she starts again from none."
       </p>
     </div>
