@@ -1,4 +1,8 @@
 // What a neighbor will fetch for you at night, and how much junk it costs.
+import ./favor_terms {
+  fetcher_of, gaps_for, is_granted, is_junk, is_wanted, junk_before, price_of, rivals_of,
+  thefts_from,
+}
 import ./game { Game }
 import ./lane { Neighbor }
 import ./neighbors
@@ -16,11 +20,31 @@ pub type Refusal =
 
 // The price is in pieces of junk.
 pub fn price(state: Game, neighbor: Neighbor) -> Int {
-  base_price + state.goodwill.thefts_from(state.goods, neighbor)
+  claim result == price_of(state, neighbor)
+  claim never panics
+
+  // Whatever was stolen has either been given back or is still missed, so a save needs no tally.
+  var thefts = 0
+  for id, trinket in state.goods.trinkets {
+    invariant thefts == thefts_from(state, neighbor, id)
+    invariant 0 <= thefts <= state.goodwill.returns_before(id) + id
+
+    if trinket.kind.owner == neighbor {
+      thefts += state.goodwill.times_returned(id) + Int(state.goods.places[id] != :home)
+    }
+  }
+
+  base_price + thefts
 }
 
 // The junk on your shelf, in the lane's order.
 pub fn junk(state: Game) -> List<Size> {
+  claim result.size == junk_before(state, state.goods.trinkets.size)
+  claim every at, id in result { is_junk(state, id) and junk_before(state, id) == at }
+  claim every id in 0..state.goods.trinkets.size {
+    if is_junk(state, id) { result.get(junk_before(state, id)) == id }
+  }
+
   var found = List<Size>()
   for id, trinket in state.goods.trinkets {
     is_useless = trinket.kind.owner is none and state.free_slot(id) is none
@@ -32,6 +56,13 @@ pub fn junk(state: Game) -> List<Size> {
 
 // The junk that this neighbor would take.
 pub fn payment(state: Game, neighbor: Neighbor) -> List<Size> {
+  spec due = price_of(state, neighbor)
+  claim result.size == min(due, junk_before(state, state.goods.trinkets.size))
+  claim every at, id in result { is_junk(state, id) and junk_before(state, id) == at }
+  claim every id in 0..state.goods.trinkets.size {
+    result.has(id) == (is_junk(state, id) and junk_before(state, id) < due)
+  }
+
   var first = junk(state)
   first.truncate(price(state, neighbor))
   first
@@ -39,6 +70,14 @@ pub fn payment(state: Game, neighbor: Neighbor) -> List<Size> {
 
 // What this neighbor could fetch, if they were willing.
 pub fn pieces(state: Game, neighbor: Neighbor) -> List<Size> {
+  claim every id in result {
+    is_wanted(state, id) and fetcher_of(state.goods.trinkets[id].site) == neighbor
+  }
+
+  claim every id, trinket in state.goods.trinkets {
+    if is_wanted(state, id) and fetcher_of(trinket.site) == neighbor { result.has(id) }
+  }
+
   var found = List<Size>()
   for id, trinket in state.goods.trinkets {
     is_there = trinket.site.fetcher == neighbor and state.goods.places[id] == :home
@@ -50,14 +89,21 @@ pub fn pieces(state: Game, neighbor: Neighbor) -> List<Size> {
 
 // Whether an empty slot would be left for it, once the pieces on your shelf had been set.
 fn is_needed(state: Game, id: Size) -> Bool {
+  proved require state.goods.places.get(id) == :home
+  claim result == is_wanted(state, id)
+
   (stock, slots) = (state.goods, state.pattern.slots())
   example = slots[state.free_slot(id) else return false]
   var gaps = 0, in_hand = 0
   for index, slot in slots {
+    invariant gaps == gaps_for(state, id, index)
+
     if slot.takes(stock.trinkets[id]) and not stock.places.has(:mosaic(index)) { gaps += 1 }
   }
 
   for other, trinket in stock.trinkets {
+    invariant in_hand == rivals_of(state, id, other)
+
     if stock.places[other] == :shelf and example.takes(trinket) { in_hand += 1 }
   }
 
@@ -76,6 +122,8 @@ pub fn refusal(state: Game, neighbor: Neighbor) -> Refusal? {
 }
 
 pub fn can_fetch(state: Game, piece: Size) -> Bool {
+  claim is_granted(state, piece) == (result and not state.is_won())
+
   trinket = state.goods.trinkets.get(piece) else return false
   neighbor = trinket.site.fetcher
   refusal(state, neighbor) is none and pieces(state, neighbor).has(piece)

@@ -3,6 +3,7 @@ import json { Json }
 import ./begging { Beggars, Softness }
 import ./counting
 import ./errands { Errand, Sighting }
+import ./favor_terms { fetcher_of, is_granted, is_junk, junk_before, price_of, times_stolen }
 import ./favors
 import ./food { Food, Reward, saucer_limit }
 import ./goods { Favor, Goods }
@@ -99,6 +100,13 @@ pub type Game {
   }
   // An earlier trade is never changed or forgotten.
   claim every pub method { @goods.trades.starts_with(old @goods.trades) }
+  // Nor is an earlier favor, and nothing leaves a chime.
+  claim every pub method { @goods.favors.starts_with(old @goods.favors) }
+  claim every pub method {
+    every id in 0..@goods.places.size {
+      if old @goods.places[id] is :chime(_) { @goods.places[id] == old @goods.places[id] }
+    }
+  }
   // Each errand that she starts is the best one that she has that day.
   claim every pub method {
     if @stage is :flying_out(id) and @stage != old @stage { is_best_errand(self, id, @day) }
@@ -160,6 +168,8 @@ pub spec fn Game.frees_her(self, move: Move) -> Bool {
 
 // A move that isn't allowed changes nothing, so a second click or a second tab can do no harm.
 pub fn Game.play(edit self, move: Move) {
+  spec is_favor = move is :ask_favor(piece) and is_granted(old self, piece)
+
   claim if not (old self).allows(move) { identical(self, old self) }
 
   // These five add to the thefts, the days and the food, which only a forged save could overflow.
@@ -187,10 +197,60 @@ pub fn Game.play(edit self, move: Move) {
     }
   }
 
-  // Only a bargain that this offer closes makes a trinket yours.
+  // A favor that its rules don't allow changes nothing.
+  claim if move is :ask_favor(_) and not is_favor { identical(self, old self) }
+
+  // One that they do allow is noted, and nothing else notes one.
+  claim if move is :ask_favor(piece) and is_favor {
+    @goods.favors == old @goods.favors + [Favor { piece, night: @day }]
+  } else {
+    @goods.favors == old @goods.favors
+  }
+
+  // It moves the piece to your shelf, and the first of your junk to its neighbor's chime.
+  claim if move is :ask_favor(piece) and is_favor {
+    neighbor = fetcher_of(@goods.trinkets[piece].site)
+    every id in 0..@goods.places.size {
+      is_paid = is_junk(old self, id) and junk_before(old self, id) < price_of(old self, neighbor)
+      @goods.places[id]
+        == if id == piece {
+          :shelf
+        } else if is_paid {
+          :chime(neighbor)
+        } else {
+          old @goods.places[id]
+        }
+    }
+  }
+
+  // That chime gains exactly the price.
+  claim if move is :ask_favor(piece) and is_favor {
+    neighbor = fetcher_of(@goods.trinkets[piece].site)
+    @goods.places.count(place => place == :chime(neighbor))
+      == (old @goods.places).count(place => place == :chime(neighbor))
+        + price_of(old self, neighbor)
+  }
+
+  // It changes nothing else, so it costs no food, errand or heart, and teaches her nothing.
+  claim if move is :ask_favor(_) {
+    identical(self, Game { ..old self, goods: @goods })
+      and @goods.pantry == old @goods.pantry
+      and @goods.trades == old @goods.trades
+  }
+
+  // Each theft adds one to the count that its owner's price is made from. Nothing else changes it.
+  claim every id, trinket in @goods.trinkets {
+    is_taken = old @goods.places[id] == :home and @goods.places[id] != :home
+    trinket.kind.owner is none
+      or times_stolen(self, id) == times_stolen(old self, id) + Int(is_taken)
+  }
+
+  // Only a bargain that this offer closes, or a favor, makes a trinket yours.
   claim every id in 0..@goods.places.size {
     is_bought = move is :offer(_) and old @stage.held() == id and @stage == :traded(id)
-    is_bought == (@goods.places[id].is_yours() and not old @goods.places[id].is_yours())
+    is_fetched = is_favor and move == :ask_favor(id)
+    (is_bought or is_fetched)
+      == (@goods.places[id].is_yours() and not old @goods.places[id].is_yours())
   }
 
   // She remembers a new trade just when a new deal is announced.
@@ -199,19 +259,23 @@ pub fn Game.play(edit self, move: Move) {
   // Only an offer or the youngsters' meal takes anything from the pantry.
   claim if move is not :offer(_) | :feed { @goods.pantry.covers(old @goods.pantry) }
 
-  // A trinket leaves its spot only when she picks it up, and returns only when you give it back.
+  // A trinket leaves its spot only when she picks it up or a neighbor fetches it for you, and
+  // returns only when you give it back.
   claim every id in 0..@goods.places.size {
     if old @goods.places[id] == :home {
-      @goods.places[id] == :home or (move == :pick_up and @stage == :flying_back(id))
+      @goods.places[id] == :home
+        or (move == :pick_up and @stage == :flying_back(id))
+        or (is_favor and move == :ask_favor(id))
     } else {
       @goods.places[id] != :home or move == :give_back(id)
     }
   }
 
-  // Nothing leaves the mosaic, and nothing leaves the shelf unless you move it.
+  // Nothing leaves the mosaic, and nothing leaves the shelf unless you move it, or it's junk that
+  // pays for a favor.
   claim every id in 0..@goods.places.size {
     if old @goods.places[id].is_yours() and move != :set_piece(id) and move != :give_back(id) {
-      @goods.places[id] == old @goods.places[id]
+      @goods.places[id] == old @goods.places[id] or (is_favor and is_junk(old self, id))
     }
   }
 
@@ -396,7 +460,7 @@ pub spec fn Game.next_errand_day(self) -> Int {
 // What she could fetch next, which while she's flying out means on this errand.
 pub fn Game.sightings(self) -> List<Sighting> {
   claim every seen in result {
-    seen.trinket < @goods.places.size and not @goods.places[seen.trinket].is_yours()
+    seen.trinket < @goods.places.size and not @goods.places[seen.trinket].is_safe()
   }
 
   // She overlooks nothing that's in its spot, whoever owns it.
@@ -486,7 +550,7 @@ fn Game.fly_off(edit self, id: Size) {
 }
 
 fn Game.give_back(edit self, id: Size) {
-  proved require @is_on_shelf(id)
+  proved require @is_on_shelf(id) and @goods.trinkets[id].kind.owner is not none
 
   @goods.move(id, :home)
   @goods.stock(@goodwill.reward_for(id))
@@ -499,6 +563,9 @@ fn Game.ask_favor(edit self, piece: Size) {
   neighbor = @goods.trinkets[piece].site.fetcher
   junk = favors.payment(self, neighbor)
   @goods.swap(Favor { piece, night: @day }, junk, neighbor)
+  prove every index in 0..@pattern.slots().size {
+    if (old @goods.places).has(:mosaic(index)) { @goods.places.has(:mosaic(index)) }
+  }
 }
 
 fn Game.carry_on(edit self) {

@@ -101,7 +101,26 @@ pub fn Goods.exchange(edit self, id: Size, payment: Food, haggle: Haggle) {
 pub fn Goods.swap(edit self, favor: Favor, junk: [Size], neighbor: Neighbor) {
   proved require @places.get(favor.piece) == :home and @trinkets[favor.piece].kind.owner is none
   proved require every id in junk { @places.get(id) == :shelf }
+  proved require every later in 0..junk.size {
+    every earlier in 0..later { junk[earlier] != junk[later] }
+  }
+
   proved require every past in @favors { past.night != favor.night }
+
+  claim every id in 0..@places.size {
+    @places[id]
+      == if id == favor.piece {
+        :shelf
+      } else if junk.has(id) {
+        :chime(neighbor)
+      } else {
+        old @places[id]
+      }
+  }
+
+  claim @places.count(place => place == :chime(neighbor))
+    == (old @places).count(place => place == :chime(neighbor)) + junk.size
+  claim identical(self, Goods { ..old self, places: @places, favors: old @favors + [favor] })
 
   for id in junk { @places[id] = :chime(neighbor) }
   @places[favor.piece] = :shelf

@@ -10,12 +10,12 @@ pub table Neighbor | title: Str {
 
 // The fetcher is the neighbor who'll go there for you, as a favor.
 pub table Site | title: Str            | effort: Effort | fetcher: Neighbor {
-  wall         | "the garden wall"     | 10 | :okafor
-  porch        | "Mrs. Okafor’s porch" | 20 | :okafor
-  cafe         | "Luis’s café"         | 30 | :luis
-  shed         | "Mr. Bell’s shed"     | 30 | :bell
-  pond         | "the duck pond"       | 40 | :luis
-  kiln         | "the old kiln"        | 50 | :bell
+  wall         | "the garden wall"     | 10             | :okafor
+  porch        | "Mrs. Okafor’s porch" | 20             | :okafor
+  cafe         | "Luis’s café"         | 30             | :luis
+  shed         | "Mr. Bell’s shed"     | 30             | :bell
+  pond         | "the duck pond"       | 40             | :luis
+  kiln         | "the old kiln"        | 50             | :bell
 }
 
 pub const nest_effort: Effort = 60

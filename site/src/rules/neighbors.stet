@@ -35,18 +35,15 @@ pub fn Goodwill.note_return(edit self, id: Size) { @returns.push(id) }
 
 pub fn Goodwill.times_returned(self, id: Int) -> Int { @returns.count(other => other == id) }
 
+// How many returns there have been of the things that come before this one in the lane's list.
+pub spec fn Goodwill.returns_before(self, id: Int) -> Int { @returns.count(other => other < id) }
+
 // Each time that a thing comes back, its owner watches it more closely, and the magpie has to
 // circle for longer before she can take it.
 pub fn Goodwill.extra_effort(self, id: Size) -> Int {
   claim result == crumbs_per_peanut * @times_returned(id)
 
   @returns.count(other => other == id) * effort_per_return
-}
-
-// Whatever was stolen has either been given back or is still missed, so a saved game needs no tally.
-pub fn Goodwill.thefts_from(self, stock: Goods, neighbor: Neighbor) -> Int {
-  given_back = @returns.count(id => stock.trinkets.get(id)?.kind.owner == neighbor)
-  Int(given_back) + missed_by(stock, neighbor).size
 }
 
 pub fn missed_by(stock: Goods, neighbor: Neighbor) -> List<Size> {

@@ -35,7 +35,7 @@ pub spec fn has_something_to_fetch(state: Game, day: Int) -> Bool {
 }
 
 // Two games with the same trades and the same view of the lane send her to the same trinket,
-// however their mosaics, shelves, pantries, owners and hearts differ.
+// however their mosaics, shelves, chimes, favors, pantries, owners and hearts differ.
 pub proof fn only_trades_and_the_lane_sway_her(one: Game, other: Game, chosen: Int, day: Int) {
   require one.goods.trades == other.goods.trades
   require one.goods.trinkets.size == other.goods.trinkets.size
@@ -43,7 +43,7 @@ pub proof fn only_trades_and_the_lane_sway_her(one: Game, other: Game, chosen: I
     (here, there) = (one.goods.places[id], other.goods.places[id])
     trinket.look() == other.goods.trinkets[id].look()
       and trinket.site == other.goods.trinkets[id].site
-      and (here == there or (here.is_yours() and there.is_yours()))
+      and (here == there or (here.is_safe() and there.is_safe()))
   }
 
   require is_best_errand(one, chosen, day)
