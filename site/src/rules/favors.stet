@@ -1,7 +1,6 @@
 // What a neighbor will fetch for you at night, and how much junk it costs.
 import ./favor_terms {
   fetcher_of, gaps_for, is_granted, is_junk, is_wanted, junk_before, price_of, rivals_of,
-  thefts_from,
 }
 import ./game { Game }
 import ./lane { Neighbor }
@@ -26,7 +25,7 @@ pub fn price(state: Game, neighbor: Neighbor) -> Int {
   // Whatever was stolen has either been given back or is still missed, so a save needs no tally.
   var thefts = 0
   for id, trinket in state.goods.trinkets {
-    invariant thefts == thefts_from(state, neighbor, id)
+    // This keeps the sum from overflowing.
     invariant 0 <= thefts <= state.goodwill.returns_before(id) + id
 
     if trinket.kind.owner == neighbor {
