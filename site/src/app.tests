@@ -272,6 +272,20 @@ test "playing on keeps the text that couldn't be read, and ends the warning" {
   expect kept == "nonsense"
 }
 
+test "a save with a piece in a chime, or with two favors in a night, starts a new game" {
+  var state = game.with_all_junk(players.first_game_on_night(4))
+  state.play(:ask_favor(25))
+  players.play_until_night(edit state, 5)
+  state.play(:ask_favor(30))
+  (genuine, damaged) = each((`{"mosaic":0}`, `{"chime":"luis"}`), (`"night":5`, `"night":4`))
+  tab = helpers.open_game(state)
+  expect heading(tab) == "Night falls on Rowan Lane"
+
+  tab.store(:unsent, "magpie", json.encode(state).replace(genuine, damaged))
+  tab.reload()
+  expect heading(tab) == "A blue tile on your sill" and tab.is_visible(save_warning)
+}
+
 test "a save whose trades don't match its trinkets starts a new game" {
   (genuine, damaged) =
     each((`"look":{"color":"blue"`, `"look":{"color":"red"`), (`"traded":0`, `"traded":1`))

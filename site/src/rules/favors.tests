@@ -1,6 +1,7 @@
 import json
 import ./game { with_all_junk }
-import ./players { first_game_on_night, play_until_night }
+import ./mosaic { Pattern }
+import ./players { Player, first_game_on_night, play_until_night }
 
 // These are positions in the first game's list of trinkets.
 pub const sugar_spoon = 13
@@ -156,4 +157,29 @@ test "a neighbor helps with one heart left, but not with none" {
   state = with_all_junk(state)
   expect state.goodwill.hearts(:luis) == hearts and is_refused(state, gold_marble) == (hearts == 0)
   expect refusal(state, :luis) == if hearts == 0 { some(Refusal.no_hearts) } else { none }
+}
+
+test "asking whenever you can, the prices follow the thefts, saves read back, and you still win" (
+  player: Player,
+  pattern: Pattern,
+  seed: u16,
+) {
+  set_time_limit(120s)
+  var state = Game(pattern, seed), watched_prices: List<Int> = [3, 3, 3]
+  while not state.is_won() and state.day < 60 {
+    move = players.next_move(player, state)
+    if move == :pick_up and state.stage is :flying_out(id) and state.goods.places[id] == :home {
+      if state.goods.trinkets[id].kind.owner is some(owner) { watched_prices[Int(owner)] += 1 }
+    }
+
+    if move == :sleep {
+      for piece in 0..state.goods.trinkets.size { state.play(:ask_favor(piece)) }
+      expect json.try_decode<Game>(json.encode(state)) == state
+    }
+
+    state.play(move)
+    expect prices(state) == watched_prices
+  }
+
+  expect state.is_won()
 }
