@@ -58,7 +58,8 @@ it.
 
 **Every trinket exists in one place, and taking it leaves a gap there.**
 - Each has exactly one place, and no move makes, loses or alters one. All but her first gift start in
-  their spots. One leaves its spot only when she picks it up, and is back only when you return it.
+  their spots. One leaves its spot only when she picks it up or a favor fetches it, and is back only
+  when you return it.
 - She holds one at a time. What she doesn't sell stays in her nest until she picks it up again.
 - Giving back a neighbor's thing from your shelf always puts it in its spot. Setting a thing from
   your shelf always puts it in the mosaic, if nobody owns it and an empty slot has its color and
@@ -74,7 +75,7 @@ it.
   it looks. The effort is its site's plus a peanut for each return, or else the nest's.
 - Every errand that she starts has the best reward less effort, and a tie goes to the trinket that's
   first in the lane's list. So with the same trades, and the same things in the same places, no
-  mosaic, pantry or owner can change her choice.
+  mosaic, pantry, owner or past favor can change her choice.
 - Returns tell her nothing that her trades don't, since a thing in its spot has gone back once for
   each time that she sold it.
 - An errand starts only when you carry on after a visit, or sleep. She then always sets off, if she has
@@ -85,7 +86,7 @@ it.
 
 **A completed trade always transfers both the trinket and the food.**
 - An offer either puts the trinket on your shelf and takes exactly that food from the pantry, or does
-  neither. Nothing else makes a trinket yours.
+  neither. Nothing else makes a trinket yours, apart from a favor.
 - An offer that you can afford, that fits the saucer and that meets her price always makes a trade.
   She refuses a first offer below her price, and takes a last one just if it's at most a peanut
   below. Working out her price is only tested.
@@ -93,6 +94,17 @@ it.
   one, and no move changes or removes one.
 - All the food that you've had is in the pantry, was paid in a trade or went to the youngsters. They
   eat a peanut each or one piece of cheese, and each morning brings you at least 3 peanuts.
+
+**A favor moves both the piece and exactly its price in junk, or changes nothing.**
+- It's granted just when "Favors" above allows it, and no night has two. Working out a neighbor's
+  hearts is only tested.
+- The piece goes to your shelf, and the first of your junk to that neighbor's chime, which gains
+  exactly the price. No other trinket moves.
+- The price is 3 plus the times that the neighbor's things were stolen. A thing's count goes up by one
+  just when it leaves its spot. That every price starts at 3 is only tested.
+- No chime ever has a neighbor's thing in it, or one that an empty slot takes. Nothing leaves a chime.
+- It changes no trade, food, heart, theft, errand or begging, so her tastes and nerve stay the same.
+- Which reason the page gives for a refusal is only tested, as is its showing the junk that then goes.
 
 **You win just when every slot has its piece and no neighbor is missing anything.** A theft is
 counted just when a neighbor's thing leaves its spot.
@@ -110,6 +122,8 @@ site/src/app.stet, and rest on Stet's experimental model of a page.
 - A save is checked as it's read. If it breaks a claim on a game's state, as by having things on the
   shelf that were never paid for, the page sets it aside and says so. A save that's edited within
   those claims is accepted, even if it can't be won.
+- A game that was saved before there were favors carries on, which is tested on a real save. The
+  version before favors can't read a game in which you've had one, and sets it aside.
 - With no save that it can read, the page carries on from one that an earlier version left in the
   area `:local`, or else starts afresh. That and the warning are only tested, as is saving in
   `:unsent`, the area that outlasts a crash. No test kills a browser.
@@ -119,18 +133,18 @@ site/src/app.stet, and rest on Stet's experimental model of a page.
 All the rest is only tested: her nerve and prices, when the youngsters come, just how much food
 you're given, hearts and rosettes, that each lane has enough pieces, that the forecast comes true,
 which move each button makes, and what the page shows. Automatic players test that a game can be won
-even after a muddle, and that teaching her beats always offering 1 or always offering 4.
-No test covers the animations.
+even after a muddle or with every favor taken, and that teaching her beats always offering 1 or
+always offering 4. No test covers the animations.
 
 ## The code
 
 | In site/src/ | |
 |-|-|
-| rules/ | The game, with no page in it. Start at game.stet. Only proofs use outlook.stet and counting.stet. |
+| rules/ | The game, with no page in it. Start at game.stet. Only proofs use outlook.stet, favor_terms.stet and counting.stet. |
 | session.stet | The saved game, the saucer and the timing of her flights. |
 | story.stet, choices.stet, words.stet, keys.stet | What the page says, and what its buttons and keys do. |
 | views/ | The parts of the page. |
-| samples/ | A real save from an earlier version, which a test loads. |
+| samples/ | Real saves from earlier versions, which tests load. |
 | art/ | The drawings. |
 
 It uses Stet's look, icons, dialog, tabs, toasts, tooltips, shortcuts, data_table and zoomable. It
