@@ -31,7 +31,8 @@ pub view Help(on.close) {
         "fetch it for {base_price} pieces of junk, plus 1 for each theft from them, and hang the "
         "junk in their wind chime for good. Junk is whatever on your shelf is nobody’s and fits no "
         "empty slot. A neighbor helps only while missing nothing, and with at least one heart. The "
-        "magpie learns nothing from it."
+        "magpie learns nothing from it. Mrs. Okafor fetches from the wall and her porch, Luis from "
+        "his café and the pond, and Mr. Bell from his shed and the kiln."
       </p>
       <shortcuts.Sheet commands={keys.commands}/>
       <button class="primary" on.click={on.close()}>"Back to the sill"</button>
