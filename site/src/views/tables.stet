@@ -131,7 +131,11 @@ pub view Inventory() {
 
   <data_table.Table table={@table} label="The lane" style.max-height="22rem">
     view cell(row, field) {
-      if field == "name" { <Name id={row.trinket}/> } else { {@table.cell_text(row, field)} }
+      match field {
+        "name" => <Name id={row.trinket}/>
+        "place" => <span class="place">{row.place}</span>
+        else => "{@table.cell_text(row, field)}"
+      }
     }
   </data_table.Table>
 }
