@@ -12,6 +12,12 @@ whoever it belongs to. Finish a twelve-piece mosaic, with none of the neighbors 
 It's written in Stet, and drawn in HTML and SVG. Stet's pages are experimental, and this one has
 been tried only in Chromium.
 
+## An open question
+
+Should she also give up on a neighbor's thing, or on a piece that an empty slot takes? For now she
+doesn't. No chime may ever hold either, since nothing leaves a chime, and the game might then be
+impossible to win. So she gives up only on junk, and the rest goes back to her nest each time.
+
 ## How to play
 
 Put food on the saucer, and a dotted line shows where that price would send her. Make the offer, and
@@ -26,9 +32,19 @@ where every trinket is. The browser keeps your game, even through a crash.
   you've given the thing back, since its owner then watches it.
 - **Holding out.** Paying 3 or more, or raising an offer, gives her nerve, and with it a higher
   price. If she refuses, you get one more offer, for which she comes down by a peanut. What she
-  doesn't sell goes to her nest, and on a later day she may bring it back for any price,
-  again and again until you buy it. If your last offer is too low, the page says that she'll leave,
-  and the dotted line shows where she'll go then.
+  doesn't sell goes to her nest, and on a later day she may bring it back for any price. If your
+  last offer is too low, the page says that she'll leave, and the dotted line shows where she'll go
+  then.
+- **Giving up.** Wave off junk that she has brought back from her nest, and she drops it in the lane.
+  A neighbor hangs it in their wind chime for good, and its gap stays. The sill says whose chime
+  before you choose.
+  - It's the neighbor who fetches from its site, as "Favors" lists them, whatever their hearts and
+    whatever they're missing. This is no favor, so it neither uses up the night's nor counts toward
+    a price. Like any waving off, it costs no food and teaches her nothing.
+  - She never gives up on a neighbor's thing, or on one that an empty slot takes, even if you have
+    another for that slot on your shelf. Those go back to her nest, and the sill says so.
+  - Whatever is in her nest has been turned down once, even if she left over too low an offer, and
+    even in a game that was saved before she could give up.
 - **Begging.** Paying 3 or more also brings her youngsters at dusk, and feeding them brings more.
   Shooing them stops that, but costs the next morning's errand. There are three at most, and they
   want a peanut each or one piece of cheese, as the page says when you're short.
