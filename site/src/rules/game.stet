@@ -52,6 +52,7 @@ pub type Game {
   pub readonly goodwill: Goodwill = Goodwill(),
   pub readonly thefts: Int = 0,
   pub readonly softness: Softness = 0,
+  // What she has taken to her nest and not sold since. That includes what she has given up on.
   pub readonly unsold: List<Size> = [],
 }
   // The magpie has the one trinket that she's bringing or selling, and otherwise has none.
@@ -83,11 +84,21 @@ pub type Game {
   claim if @stage is :flying_out(id) { not @goods.places[id].is_safe() }
   // The deal that's announced is her latest trade.
   claim if @stage is :traded(id) { @goods.trades.last()?.trinket == id }
-  // A thing has gone back once for each time that it came to you, unless you still have it or it's
-  // in a chime. What a favor brings never goes back, so returns tell her nothing that trades don't.
+  // Everything in her nest is listed as unsold, and nothing that's yours or in its spot.
   // allow(slow-guard): A lane has only 36 trinkets.
   claim every id in 0..@goods.places.size {
-    @goodwill.times_returned(id) + Int(@goods.places[id].is_safe())
+    match @goods.places[id] {
+      :nest(_) => @unsold.has(id)
+      :home | :shelf | :mosaic(_) => not @unsold.has(id)
+      :magpie | :chime(_) => true
+    }
+  }
+
+  // A thing has gone back once for each time that it came to you, unless you still have it or paid
+  // with it. What a favor brings never goes back, so returns tell her nothing that trades don't.
+  // allow(slow-guard): A lane has only 36 trinkets.
+  claim every id in 0..@goods.places.size {
+    @goodwill.times_returned(id) + Int(@goods.places[id].is_safe() and not @unsold.has(id))
       == @goods.trades.count(trade => trade.trinket == id)
         + @goods.favors.count(favor => favor.piece == id)
   }
@@ -393,7 +404,7 @@ pub fn Game.play(edit self, move: Move) {
     (:pick_up, :flying_out(id)) => @pick_up(id)
     (:land, :flying_back(id)) => @stage = :bargaining(id, none)
     (:offer(payment), :bargaining(id, refused)) => @offer(id, payment, refused)
-    (:wave_off, :bargaining(id, _)) => @fly_off(id)
+    (:wave_off, :bargaining(id, _)) => @wave_off(id)
     (:carry_on, _) => @carry_on()
     (:feed, :begging(count)) => @feed(begging.meal(count, @goods.pantry))
     (:shoo, _) => @shoo()
@@ -440,6 +451,12 @@ pub fn Game.asking_price(self, id: Size) -> Reward {
   if @unsold.has(id) { return 1 }
   expected = Tastes(@goods.trades).expected(@goods.trinkets[id].look())
   haggling.asking_price(expected, haggling.nerve(@goods.trades))
+}
+
+// Whether she would give up on this trinket if you waved her off. Nothing leaves a chime, so she
+// keeps whatever you might need in order to win.
+pub fn Game.would_give_up(self, id: Size) -> Bool {
+  @unsold.has(id) and @goods.trinkets[id].kind.owner is none and @free_slot(id) is none
 }
 
 // The first empty slot of the mosaic that this trinket would fit.
@@ -538,6 +555,17 @@ fn Game.offer(edit self, id: Size, payment: Food, refused: Reward?) {
     }
     :hold_out => @stage = :bargaining(id, payment.value())
     :fly_off => @fly_off(id)
+  }
+}
+
+fn Game.wave_off(edit self, id: Size) {
+  proved require @stage.held() == id
+
+  if @would_give_up(id) {
+    @goods.abandon(id)
+    @stage = :flown_off(id)
+  } else {
+    @fly_off(id)
   }
 }
 

@@ -19,10 +19,10 @@ pub type Goods {
 }
   // Each trinket has exactly one place.
   claim @places.size == @trinkets.size
-  // Whatever you have, or have hung in a chime, came by a trade or a favor.
+  // Whatever you have came by a trade or a favor.
   // allow(slow-guard): A lane has only 36 trinkets.
   claim every id in 0..@places.size {
-    if @places[id].is_safe() {
+    if @places[id].is_yours() {
       @trades.any(trade => trade.trinket == id) or @favors.any(favor => favor.piece == id)
     }
   }
@@ -80,7 +80,7 @@ pub fn Goods.give_away(edit self, meal: Food) {
   @begged += meal.value()
 }
 
-// This can't make a trinket yours, or hang it in a chime. Those take an exchange or a favor.
+// This can't make a trinket yours, or hang it in a chime. Only the functions below can.
 pub fn Goods.move(edit self, id: Size, to: Place) {
   proved require id < @places.size and (@places[id].is_yours() or not to.is_yours())
   proved require @places[id] is not :chime(_) and to is not :chime(_)
@@ -96,6 +96,13 @@ pub fn Goods.exchange(edit self, id: Size, payment: Food, haggle: Haggle) {
   @places[id] = :shelf
   @pantry = @pantry.minus(payment)
   @trades.push(Trade { trinket: id, look: @trinkets[id].look(), reward: payment.value(), haggle })
+}
+
+// She drops what she's holding, and the neighbor who fetches from its site hangs it up.
+pub fn Goods.abandon(edit self, id: Size) {
+  proved require id < @places.size and @places[id] == :magpie
+
+  @places[id] = :chime(@trinkets[id].site.fetcher)
 }
 
 pub fn Goods.swap(edit self, favor: Favor, junk: [Size], neighbor: Neighbor) {

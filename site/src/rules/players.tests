@@ -1,6 +1,7 @@
 // Automatic players. They show that a game can be won, and that how you pay makes a difference.
 import json
 import ./food { Food, cheese_value, saucer_limit }
+import ./forecast
 import ./game { Game, Move }
 import ./mosaic { Pattern }
 
@@ -29,6 +30,29 @@ pub fn play_until_night(edit state: Game, night: Int, kept: Size? = none) {
 pub fn first_game_on_night(night: Int) -> Game {
   var state = Game(:poppy, 5)
   play_until_night(edit state, night)
+  state
+}
+
+// A miser who waves off junk, and sets or gives back everything else at once.
+pub fn choosy_move(state: Game) -> Move {
+  for id in state.goods.at(:shelf) {
+    for move in [Move.set_piece(id), :give_back(id)] {
+      if state.allows(move) { return move }
+    }
+  }
+
+  if state.stage is :bargaining(id, _) and forecast.verdict(state, id) == :junk { return :wave_off }
+  next_turn(:miser, state)
+}
+
+// The game that everyone starts with, played in that way until she lands from this errand.
+pub fn choosy_game_at(day: Int, errand: Int) -> Game {
+  var state = Game(:poppy, 5)
+  while (state.day, state.errands_today) != (day, errand) or state.stage is not :bargaining(_, _) {
+    if state.is_won() { panic("the game should have such a visit") }
+    state.play(choosy_move(state))
+  }
+
   state
 }
 

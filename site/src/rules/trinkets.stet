@@ -30,8 +30,8 @@ pub table Kind | noun: Str      | shape: Shape | shine: Shine | owner: Neighbor?
 // A trinket is known by its position in the game's list. `site` is where its own spot is.
 pub data Trinket { kind: Kind, color: Color, site: Site }
 
-// A trinket is with the magpie from when she picks it up until she trades it or takes it to her
-// nest.
+// A trinket is with the magpie from when she picks it up until she trades it, takes it to her
+// nest or gives up on it.
 pub type Place = home | magpie | shelf | nest(since_day: Int) | mosaic(slot: Size) | chime(Neighbor)
 
 pub Kind is Json
