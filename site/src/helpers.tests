@@ -2,10 +2,15 @@
 import json
 import test_tabs { BrowserTab, css, open_tab, wait }
 import ./rules/game { Game }
+import ./rules/lane { Neighbor }
 
 pub fn heading(tab: BrowserTab) -> Text { tab.texts(css(".story h2")).join("") }
 pub fn body(tab: BrowserTab) -> Text { tab.texts(css(".story p")).join("") }
 pub fn pantry(tab: BrowserTab) -> List<Text> { tab.texts(css(".jar small")) }
+
+pub fn in_chimes(tab: BrowserTab) -> List<Int> {
+  Neighbor.all.map(neighbor => tab.count(css(".chime-{neighbor.name} .trinket")))
+}
 
 pub fn saved_game(tab: BrowserTab) -> Game? {
   json.try_decode<Game>(try tab.stored(:unsent, "magpie"))

@@ -24,11 +24,7 @@ pub fn tell(state: Game) -> Passage {
     :bargaining(id, none) => arrival(state, id)
     :bargaining(id, some(_)) => holding_out(state, id)
     :traded(id) => deal(state, id)
-    :flown_off(id) => Passage {
-      heading: "No deal",
-      body: "You keep your food, and she takes {the(state.goods.trinkets[id])} to her nest. "
-        + "She may bring it back another day, for any price.",
-    }
+    :flown_off(id) => no_deal(state, id)
     :begging(count) => begging(count, state.allows(:feed))
     :night(is_brood_hungry) => night(state, is_brood_hungry)
   }
@@ -62,15 +58,25 @@ table appraisal(verdict: Verdict) -> Str {
 }
 
 fn motive(state: Game, id: Size) -> Text {
-  if state.unsold.has(id) {
-    return "It’s from her nest, and may keep coming back until you buy it. She will take any offer."
-  }
+  if state.unsold.has(id) { return another_try(state, id) }
 
   (feature, trade) = blame(state.goods.trades, state.goods.trinkets[id].look())
     else return "Your trades pointed to nothing better, so she’s trying her luck."
 
   bought = the(state.goods.trinkets[trade.trinket])
   "You taught her to prize {feature.word()} things when you paid {trade.reward} for {bought}."
+}
+
+fn another_try(state: Game, id: Size) -> Text {
+  trinket = state.goods.trinkets[id]
+  if state.would_give_up(id) {
+    return "It’s from her nest, and she will take any offer. If you wave her off, it will hang "
+      + "{words.place_name(:chime(trinket.site.fetcher))} for good."
+  }
+
+  kept = if trinket.kind.owner is none { "what an empty slot takes" } else { "a neighbor’s thing" }
+  "It’s from her nest, and may keep coming back until you buy it, since she never gives up on "
+    + "{kept}. She will take any offer."
 }
 
 spec fn raised_worth(history: [Trade], at: Size, feature: Feature) -> Bool {
@@ -134,6 +140,23 @@ fn fate(state: Game, id: Size) -> Text {
     :shelf if forecast.would_steal_again(state, id) =>
       "If you give it back now, she’ll steal it again."
     else => "{name} is on your shelf."
+  }
+}
+
+fn no_deal(state: Game, id: Size) -> Passage {
+  (name, place) = (the(state.goods.trinkets[id]), state.goods.places[id])
+  if place is :chime(_) {
+    return Passage {
+      heading: "She takes the hint",
+      body: "You keep your food, and she drops {name} in the lane. "
+        + "It now hangs {words.place_name(place)} for good.",
+    }
+  }
+
+  Passage {
+    heading: "No deal",
+    body: "You keep your food, and she takes {name} to her nest. "
+      + "She may bring it back another day, for any price.",
   }
 }
 

@@ -1,6 +1,6 @@
 import json
 import test_tabs { BrowserTab, css, open_blank_tab, open_tab, role, wait }
-import ../helpers { body, heading, open_game, pantry, saved_game }
+import ../helpers { body, heading, in_chimes, open_game, pantry, saved_game }
 import ../rules/favors { gold_marble, red_chip_at_cafe, save_from_before_favors }
 import ../rules/game { with_all_junk }
 import ../rules/players { first_game_on_night }
@@ -10,10 +10,6 @@ with test_tabs
 const ask_for_marble = "Ask Luis for the gold marble from the duck pond"
 
 fn shelf(tab: BrowserTab) -> Int { tab.count(css(".shelf .trinket")) }
-
-fn in_chimes(tab: BrowserTab) -> List<Int> {
-  Neighbor.all.map(neighbor => tab.count(css(".chime-{neighbor.name} .trinket")))
-}
 
 fn ask(tab: BrowserTab, piece: Size) {
   tab.click(css("#favor-{piece}"))

@@ -1,0 +1,101 @@
+// What the page says and shows when you wave off something that she has brought back.
+import json
+import test_tabs { BrowserTab, css, open_tab }
+import ./helpers { await_visit, body, heading, in_chimes, open_game, pantry, pay, saved_game }
+import ./rules/giving_up { blue_tile, brought_back, door_key }
+import ./rules/players { choosy_game_at }
+
+with test_tabs
+
+const crayon_warning = "If you wave her off, it will hang in Mr. Bell’s wind chime for good."
+
+fn in_nest(tab: BrowserTab) -> Int { tab.count(css(".hoard .trinket")) }
+
+test "the first time that you wave off the crayon, no chime comes into it" {
+  tab = open_game(choosy_game_at(4, 1))
+  expect heading(tab) == "A white crayon" and not body(tab).contains("chime")
+  tab.click("Wave her off")
+  expect heading(tab) == "No deal" and body(tab).contains("takes the white crayon to her nest")
+
+  for _ in 0..2 {
+    await_visit(tab)
+    tab.click("Wave her off")
+  }
+
+  tab.click("Call it a day")
+  expect in_nest(tab) == 6 and in_chimes(tab) == [0, 0, 0]
+}
+
+test "the sill names Mr. Bell's chime beforehand, and then everything says that the crayon is there" {
+  tab = open_game(choosy_game_at(6, 2))
+  expect heading(tab) == "A white crayon" and body(tab).ends_with(crayon_warning)
+  tab.click("Wave her off")
+
+  if each(false, true) { tab.reload() }
+  expect heading(tab) == "She takes the hint"
+  expect body(tab).ends_with("crayon in the lane. It now hangs in Mr. Bell’s wind chime for good.")
+  expect in_chimes(tab) == [0, 0, 1] and in_nest(tab) == 5
+  expect tab.attribute(css(`.spot[transform^="translate(792 432)"]:has(.gap)`), "data-tip")
+    == "The white crayon was here. It’s in Mr. Bell’s wind chime."
+  expect pantry(tab) == ["worth 1 · 26 left", "worth 3 · 6 left"]
+  expect tab.texts(css(".price")) == [6, 3, 5].map(count => "A favor costs {count} pieces of junk.")
+  expect tab.texts(css(".plan strong")) == ["a violet marble"]
+
+  tab.click("The lane")
+  expect tab.texts(css("tbody tr:has(.name) > *"))
+    .chunks(4)
+    .map(cells => cells.join(" | "))
+    .has("A white crayon | Long, dull | Mr. Bell’s shed | In Mr. Bell’s wind chime")
+}
+
+test "the marble goes to Mrs. Okafor's chime, and the forecast moves on, and comes true" {
+  tab = open_game(choosy_game_at(6, 3))
+  expect heading(tab) == "A violet marble" and body(tab).contains("in Mrs. Okafor’s wind chime")
+  tab.click("Wave her off")
+  expect body(tab).contains("in Mrs. Okafor’s wind chime") and in_chimes(tab) == [1, 0, 1]
+  expect tab.texts(css(".plan strong")) == ["a green crystal"]
+
+  tab.click("Call it a day")
+  await_visit(tab, button: "Go to bed")
+  expect heading(tab) == "A green crystal"
+}
+
+test "a peanut still buys the crayon" {
+  tab = open_game(choosy_game_at(6, 2))
+  pay(tab, 1)
+  expect body(tab).ends_with("The white crayon is on your shelf.") and in_chimes(tab) == [0, 0, 0]
+  expect pantry(tab)[0] == "worth 1 · 25 left"
+}
+
+test "a game that was saved with the crayon back for the third time carries on" {
+  tab = open_tab("/")
+  tab.store(:unsent, "magpie", giving_up.save_from_before_giving_up)
+  tab.reload()
+  expect tab.texts(css(".date")) == ["Day 7, morning"] and in_chimes(tab) == [0, 0, 0]
+  expect body(tab).ends_with(crayon_warning)
+  tab.click("Wave her off")
+  expect in_chimes(tab) == [0, 0, 1]
+}
+
+test "the sill says why she won't give up on a piece, or on a neighbor's thing" {
+  (id, kept) = each((blue_tile, "what an empty slot takes"), (door_key, "a neighbor’s thing"))
+  tab = open_game(brought_back(Game(:poppy, 5), id))
+  expect body(tab).contains("she never gives up on {kept}.") and not body(tab).contains("chime")
+  tab.click("Wave her off")
+  expect heading(tab) == "No deal" and in_nest(tab) == 1 and in_chimes(tab) == [0, 0, 0]
+}
+
+test "the sill names a chime for a spare piece as soon as you fill its slot" {
+  tab = open_game(giving_up.spare_brought_back())
+  expect body(tab).contains("she never gives up on what an empty slot takes")
+  tab.click("Gold marble: Set it in the mosaic")
+  expect body(tab).contains("it will hang in Luis’s wind chime")
+}
+
+test "a tab that's behind doesn't wave away the marble, which it never showed" {
+  tab = open_game(choosy_game_at(6, 2))
+  ahead = choosy_game_at(6, 3)
+  tab.store(:unsent, "magpie", json.encode(ahead), is_heard: false)
+  tab.click("Wave her off")
+  expect heading(tab) == "A violet marble" and saved_game(tab) == ahead
+}
