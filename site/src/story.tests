@@ -99,3 +99,9 @@ test "a tab that's behind doesn't wave away the marble, which it never showed" {
   tab.click("Wave her off")
   expect heading(tab) == "A violet marble" and saved_game(tab) == ahead
 }
+
+test "the help explains when she gives up" {
+  tab = open_tab("/")
+  tab.click("How to play")
+  expect tab.has_text(css("dialog"), "Wave her off then, and she gives up on it.")
+}

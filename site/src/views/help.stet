@@ -34,6 +34,13 @@ pub view Help(on.close) {
         "magpie learns nothing from it. Mrs. Okafor fetches from the wall and her porch, Luis from "
         "his café and the pond, and Mr. Bell from his shed and the kiln."
       </p>
+      <p>
+        <b>"She can take a hint. "</b>
+        "What she doesn’t sell goes to her nest, and she may bring it back for any price. Wave her "
+        "off then, and she gives up on it. The neighbor who fetches from its site hangs it in their "
+        "wind chime for good, which doesn’t count as a favor or toward one. She never gives up on a "
+        "neighbor’s thing, or on what an empty slot takes."
+      </p>
       <shortcuts.Sheet commands={keys.commands}/>
       <button class="primary" on.click={on.close()}>"Back to the sill"</button>
     </div>
