@@ -8,7 +8,7 @@ import ./favors
 import ./food { Food, Reward, saucer_limit }
 import ./goods { Favor, Goods }
 import ./haggling
-import ./lane { nest_effort }
+import ./lane { Neighbor, nest_effort }
 import ./mosaic { Pattern }
 import ./neighbors { Goodwill }
 import ./outlook { effort_for, has_something_to_fetch, is_best_errand }
@@ -145,6 +145,7 @@ pub fn Stage.held(self) -> Size? {
 pub fn Game.new(pattern: Pattern, seed: Int) -> Game {
   // She starts with nothing learned, and has taken only the trinket that's on your sill.
   claim result.goods.trades.is_empty() and result.stage == :bargaining(0, none)
+  claim result.unsold.is_empty()
   claim every id in 1..result.goods.places.size { result.goods.places[id] == :home }
   claim every id in 0..result.goods.places.size { result.goodwill.times_returned(id) == 0 }
 
@@ -175,6 +176,15 @@ pub fn Game.allows(self, move: Move) -> Bool {
 // Whether this move leaves her free to choose an errand.
 pub spec fn Game.frees_her(self, move: Move) -> Bool {
   not @is_won() and (move, @stage) is (:carry_on, :traded(_) | :flown_off(_)) | (:sleep, :night(_))
+}
+
+// Whether this has been in her nest, is nobody's, and fits no empty slot.
+pub spec fn Game.is_hopeless(self, id: Int) -> Bool {
+  @unsold.any(other => other == id)
+    and @goods.trinkets[id].kind.owner is none
+    and every index, slot in @pattern.slots() {
+      not slot.takes(@goods.trinkets[id]) or @goods.places.has(:mosaic(index))
+    }
 }
 
 // A move that isn't allowed changes nothing, so a second click or a second tab can do no harm.
@@ -319,13 +329,66 @@ pub fn Game.play(edit self, move: Move) {
     @goodwill.times_returned(id) == old @goodwill.times_returned(id) + Int(is_returned)
   }
 
-  // What she doesn't sell goes to her nest that day, and stays there until she picks it up.
+  // What she doesn't sell goes to her nest that day, unless you wave her off and she gives up on
+  // it. It stays in her nest until she picks it up.
   claim every id in 0..@goods.places.size {
     match old @goods.places[id] {
-      :magpie => @goods.places[id] is :magpie | :shelf or @goods.places[id] == :nest(@day)
+      :magpie => @goods.places[id] is :magpie | :shelf
+        or @goods.places[id] == :nest(@day)
+        or (move == :wave_off and (old self).is_hopeless(id))
       :nest(_) => @goods.places[id] == old @goods.places[id] or @stage == :flying_back(id)
       else => true
     }
+  }
+
+  // What she holds is listed as unsold just if she picked it up from her nest.
+  claim if @stage.held() is some(id) {
+    @unsold.has(id)
+      == if old @stage.held() == id {
+        old @unsold.has(id)
+      } else {
+        old @goods.places[id] is :nest(_)
+      }
+  }
+
+  // Waving her off sends what she has given up on to its neighbor's chime, and anything else to her
+  // nest. No other trinket moves.
+  claim if move == :wave_off and old @stage is :bargaining(held, _) and not (old self).is_won() {
+    @stage == :flown_off(held) and every id, trinket in @goods.trinkets {
+      @goods.places[id]
+        == if id != held {
+          old @goods.places[id]
+        } else if (old self).is_hopeless(id) {
+          :chime(fetcher_of(trinket.site))
+        } else {
+          :nest(@day)
+        }
+    }
+  }
+
+  // It costs no food or heart, teaches her nothing, and leaves the night's favor and its price
+  // alone.
+  claim if move == :wave_off {
+    identical(self, Game { ..old self, goods: @goods, stage: @stage, unsold: @unsold })
+      and @goods.pantry == old @goods.pantry
+      and @goods.trades == old @goods.trades
+      and @goods.favors == old @goods.favors
+      and every neighbor: Neighbor { price_of(self, neighbor) == price_of(old self, neighbor) }
+  }
+
+  // You never lose a thing to a chime unless you paid with it, or had two chances to buy it.
+  claim every id in 0..@goods.places.size {
+    if @goods.places[id] is :chime(_) and old @goods.places[id] is not :chime(_) {
+      (is_favor and old @goods.places[id] == :shelf)
+        or (move == :wave_off
+          and old @stage.held() == id
+          and (old @unsold).any(other => other == id))
+    }
+  }
+
+  // Any offer buys what she has brought back from her nest.
+  claim if move is :offer(_) and old @stage is :bargaining(id, _) and (old self).allows(move) {
+    if old @unsold.has(id) { @stage == :traded(id) }
   }
 
   // An offer that meets her price always makes a trade.
@@ -456,6 +519,9 @@ pub fn Game.asking_price(self, id: Size) -> Reward {
 // Whether she would give up on this trinket if you waved her off. Nothing leaves a chime, so she
 // keeps whatever you might need in order to win.
 pub fn Game.would_give_up(self, id: Size) -> Bool {
+  require id < @goods.trinkets.size
+  claim result == @is_hopeless(id)
+
   @unsold.has(id) and @goods.trinkets[id].kind.owner is none and @free_slot(id) is none
 }
 

@@ -8,8 +8,8 @@ pub table Neighbor | title: Str {
   bell             | "Mr. Bell"
 }
 
-// The fetcher is the neighbor who'll go there for you as a favor, and whose chime gets anything from
-// there that the magpie gives up on.
+// The fetcher is the neighbor who'll go there for you as a favor, and whose chime gets anything
+// from there that the magpie gives up on.
 pub table Site | title: Str            | effort: Effort | fetcher: Neighbor {
   wall         | "the garden wall"     | 10             | :okafor
   porch        | "Mrs. Okafor’s porch" | 20             | :okafor
