@@ -286,6 +286,18 @@ test "a save with a piece in a chime, or with two favors in a night, starts a ne
   expect heading(tab) == "A blue tile on your sill" and tab.is_visible(save_warning)
 }
 
+test "a save with junk in a chime that was neither paid with nor turned down starts a new game" {
+  var state = players.choosy_game_at(6, 2)
+  state.play(:wave_off)
+  tab = helpers.open_game(state)
+  expect heading(tab) == "She takes the hint"
+
+  // The crayon is 22, and is taken off the list of what's unsold.
+  tab.store(:unsent, "magpie", json.encode(state).replace("9,22,27", "9,27"))
+  tab.reload()
+  expect heading(tab) == "A blue tile on your sill" and tab.is_visible(save_warning)
+}
+
 test "a save whose trades don't match its trinkets starts a new game" {
   (genuine, damaged) =
     each((`"look":{"color":"blue"`, `"look":{"color":"red"`), (`"traded":0`, `"traded":1`))
