@@ -76,7 +76,8 @@ it.
 - Each has exactly one place, and no move makes, loses or alters one. All but her first gift start in
   their spots. One leaves its spot only when she picks it up or a favor fetches it, and is back only
   when you return it.
-- She holds one at a time. What she doesn't sell stays in her nest until she picks it up again.
+- She holds one at a time. What she doesn't sell goes to her nest, unless she gives up on it, and
+  stays there until she picks it up again.
 - Giving back a neighbor's thing from your shelf always puts it in its spot. Setting a thing from
   your shelf always puts it in the mosaic, if nobody owns it and an empty slot has its color and
   shape. Each piece suits its slot in that way, has it to itself, and stays there.
@@ -122,6 +123,16 @@ it.
 - It changes no trade, food, heart, theft, errand or begging, so her tastes and nerve stay the same.
 - Which reason the page gives for a refusal is only tested, as is its showing the junk that then goes.
 
+**Waving her off costs no food, and teaches her nothing.**
+- She gives up on a thing just when you wave it off after she has brought it from her nest, if it's
+  nobody's and no empty slot takes it. It goes to the chime of the neighbor who fetches from its
+  site. Anything else that you wave off goes to her nest, and no other trinket moves.
+- It changes no trade, food, heart, theft, errand, begging or favor, nor any favor's price.
+- Nothing else puts a thing in a chime, apart from paying for a favor, and she never goes after
+  anything that's in one.
+- Any offer that you can afford, and that fits the saucer, buys what she has brought from her nest.
+- What the sill says about it, before and afterward, is only tested.
+
 **You win just when every slot has its piece and no neighbor is missing anything.** A theft is
 counted just when a neighbor's thing leaves its spot.
 
@@ -138,8 +149,8 @@ site/src/app.stet, and rest on Stet's experimental model of a page.
 - A save is checked as it's read. If it breaks a claim on a game's state, as by having things on the
   shelf that were never paid for, the page sets it aside and says so. A save that's edited within
   those claims is accepted, even if it can't be won.
-- A game that was saved before there were favors carries on, which is tested on a real save. The
-  version before favors can't read a game in which you've had one, and sets it aside.
+- A game that was saved before there were favors, or before she could give up, carries on, which is
+  tested on real saves. An older version needn't read a newer game, and sets aside one that it can't.
 - With no save that it can read, the page carries on from one that an earlier version left in the
   area `:local`, or else starts afresh. That and the warning are only tested, as is saving in
   `:unsent`, the area that outlasts a crash. No test kills a browser.
@@ -149,8 +160,8 @@ site/src/app.stet, and rest on Stet's experimental model of a page.
 All the rest is only tested: her nerve and prices, when the youngsters come, just how much food
 you're given, hearts and rosettes, that each lane has enough pieces, that the forecast comes true,
 which move each button makes, and what the page shows. Automatic players test that a game can be won
-even after a muddle or with every favor taken, and that teaching her beats always offering 1 or
-always offering 4. No test covers the animations.
+even after a muddle, after weeks of waving her off or with every favor taken, and that teaching her
+beats always offering 1 or always offering 4. No test covers the animations.
 
 ## The code
 
