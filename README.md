@@ -67,10 +67,14 @@ where every trinket is. The browser keeps your game, even through a crash.
 
 ## The rules that it keeps
 
-These are proved of the code in site/src/rules/, up to `Game.play`, which the page calls for each
-move. They cover every move that finishes without a panic, and it's proved that one could come only
-from five functions that add to the days, the thefts or the food. Once a game is won, no move changes
-it.
+These rules are proved, except where a line says "only tested". Most are about the game itself, in
+site/src/rules/. The proofs have three limits:
+
+- What the page says and draws, which move each button makes, and the timer that moves the magpie are
+  only tested.
+- They cover each move that finishes without an internal error. It's proved that such an error could
+  come only from five functions that add to the days, the thefts or the food.
+- Once a game is won, no move changes it. So "always" below means until then.
 
 **Every trinket exists in one place, and taking it leaves a gap there.**
 - Each has exactly one place, and no move makes, loses or alters one. All but her first gift start in
@@ -81,87 +85,84 @@ it.
 - Giving back a neighbor's thing from your shelf always puts it in its spot. Setting a thing from
   your shelf always puts it in the mosaic, if nobody owns it and an empty slot has its color and
   shape. Each piece suits its slot in that way, has it to itself, and stays there.
-- The drawing is only tested: that each trinket appears once, as itself, and that its spot shows its
-  gap.
 
 **She chooses errands by expected reward against flight effort, using only past trades.**
 - What she expects is exactly what "Tastes" says above, from all her trades in order, with each
-  figure rounded down to a hundredth of a peanut. A feature's worth never goes beyond her first guess
-  and the prices paid for it, and is never lower for your having paid more.
+  figure rounded down to a hundredth of a peanut.
+- The worth of a color, shape or shine stays between the least and the most that you've paid for it,
+  counting her first guess of 2 as a price. Paying more never leaves it lower than paying less would.
 - She considers just what's in its spot, and what went to her nest on an earlier day, and sees each as
-  it looks. The effort is its site's plus a peanut for each return, or else the nest's.
+  it looks. Each site takes a fixed effort, and so does her nest, though the amounts are only tested.
+  A thing in its spot takes a peanut more for each time that you've given it back.
+- That extra effort follows from her past trades too, since a thing in its spot has been given back
+  once for each time that she sold it.
 - Every errand that she starts has the best reward less effort, and a tie goes to the trinket that's
   first in the lane's list. So with the same trades, and the same things in the same places, no
   mosaic, pantry, owner or past favor can change her choice.
-- Returns tell her nothing that her trades don't, since a thing in its spot has gone back once for
-  each time that she sold it.
 - An errand starts only when you carry on after a visit, or sleep. She then always sets off, if she has
   an errand left that day and something to fetch. Her next two moves pick up that trinket and land
   with it, and nothing else diverts her.
-- It's only tested that the page's timer makes those two moves, and what each site's effort and the
-  nest's are.
 
 **A completed trade always transfers both the trinket and the food.**
 - An offer either puts the trinket on your shelf and takes exactly that food from the pantry, or does
   neither. Nothing else makes a trinket yours, apart from a favor.
 - An offer that you can afford, that fits the saucer and that meets her price always makes a trade.
-  She refuses a first offer below her price, and takes a last one just if it's at most a peanut
-  below. Working out her price is only tested.
+  Working out her price is only tested.
+- She refuses a first offer below her price. She takes a last one that's a peanut below, and leaves if
+  it's any lower. That the game always lets you make an offer below her price is only tested.
 - A trade adds one entry to her list, with the trinket's look and the food's worth. Nothing else adds
   one, and no move changes or removes one.
 - All the food that you've had is in the pantry, was paid in a trade or went to the youngsters. They
-  eat a peanut each or one piece of cheese, and each morning brings you at least 3 peanuts.
+  eat a peanut each or one piece of cheese, and each morning brings you at least 3 peanuts. That you
+  can always feed or shoo them, and so reach the night, is only tested.
 
 **A favor moves both the piece and exactly its price in junk, or changes nothing.**
-- It's granted just when "Favors" above allows it, and no night has two. Working out a neighbor's
+- It's granted exactly when "Favors" above allows it, and no night has two. Working out a neighbor's
   hearts is only tested.
-- The piece goes to your shelf, and the first of your junk to that neighbor's chime, which gains
-  exactly the price. No other trinket moves.
-- The price is 3 plus the times that the neighbor's things were stolen. A thing's count goes up by one
-  just when it leaves its spot. That every price starts at 3 is only tested.
+- The piece goes to your shelf, and exactly the price in junk goes to that neighbor's chime, starting
+  with what's first in the lane's list. No other trinket moves.
+- The price is 3, plus 1 for each time that one of the neighbor's things has left its spot. That every
+  price starts at 3 in a new game is only tested.
 - No chime ever has a neighbor's thing in it, or one that an empty slot takes. Nothing leaves a chime.
 - It changes no trade, food, heart, theft, errand or begging, so her tastes and nerve stay the same.
-- Which reason the page gives for a refusal is only tested, as is its showing the junk that then goes.
 
 **Waving her off costs no food, and teaches her nothing.**
-- She gives up on a thing just when you wave it off after she has brought it from her nest, if it's
-  nobody's and no empty slot takes it. It goes to the chime of the neighbor who fetches from its
-  site. Anything else that you wave off goes to her nest, and no other trinket moves.
+- If you wave off a thing that she has brought from her nest, that nobody owns and that no empty slot
+  takes, she gives up on it. It goes to the chime of the neighbor who fetches from its site. Anything
+  else that you wave off goes to her nest, and no other trinket moves.
 - It changes no trade, food, heart, theft, errand, begging or favor, nor any favor's price.
 - Nothing else puts a thing in a chime, apart from paying for a favor, and she never goes after
   anything that's in one.
 - Any offer that you can afford, and that fits the saucer, buys what she has brought from her nest.
-- What the sill says about it, before and afterward, is only tested.
 
-**You win just when every slot has its piece and no neighbor is missing anything.** A theft is
-counted just when a neighbor's thing leaves its spot.
+**You win exactly when every slot has its piece and no neighbor is missing anything.** A theft is
+counted exactly when a neighbor's thing leaves its spot.
 
-**A trade is blamed for her liking a feature only if it raised that feature's worth.** This claim is
-in site/src/story.stet. The sentence that's made from it is only tested.
+**The trade that's picked to explain why she prizes a color, shape or shine did raise its worth.**
+This claim is in site/src/story.stet.
 
 **The page changes the saved game only by a move, or by starting a new game.** These claims are in
 site/src/app.stet, and rest on Stet's experimental model of a page.
-- The compiler checks that only `save_move` and `save_new_game` write to Stet's storage, and that only
-  the "New mosaic" dialog reaches the second. It's proved that each write follows a move or the
-  making of a game.
-- Those two functions are a line each. That they save just the resulting game is only tested, after
-  each move of a whole game, since a proof can't see how `storage.slot` turns a game into text.
-- A save is checked as it's read. If it breaks a claim on a game's state, as by having things on the
-  shelf that were never paid for, the page sets it aside and says so. A save that's edited within
-  those claims is accepted, even if it can't be won.
+- The page saves only after a move or the making of a game, and only the "New mosaic" dialog starts
+  a new game in place of yours.
+- That what it saves is the resulting game is only tested, after each move of a whole game.
+- A save is checked each time that it's read. If it's damaged or breaks the rules, as by having things
+  on the shelf that were never paid for, the page sets it aside and says so. The check doesn't replay
+  the game, so an edited save may be accepted, even if it can't be won.
 - A game that was saved before there were favors, or before she could give up, carries on, which is
   tested on real saves. An older version needn't read a newer game, and sets aside one that it can't.
-- With no save that it can read, the page carries on from one that an earlier version left in the
-  area `:local`, or else starts afresh. That and the warning are only tested, as is saving in
-  `:unsent`, the area that outlasts a crash. No test kills a browser.
+- With no save that it can read, the page carries on from one that an early version left, or else
+  starts afresh. That and the warning are only tested.
+- It's only tested that the game is saved in `:unsent`, the part of Stet's storage that outlasts a
+  crash. No test kills a browser.
 - Two tabs are only tested. One that finds itself behind drops your choice, and catches up. A browser
   has no lock on its storage, so if both move within a few milliseconds, one whole move may be lost.
 
 All the rest is only tested: her nerve and prices, when the youngsters come, just how much food
-you're given, hearts and rosettes, that each lane has enough pieces, that the forecast comes true,
-which move each button makes, and what the page shows. Automatic players test that a game can be won
-even after a muddle, after weeks of waving her off or with every favor taken, and that teaching her
-beats always offering 1 or always offering 4. No test covers the animations.
+you're given, hearts and rosettes, that each lane has enough pieces, and that the forecast comes true.
+Automatic players test that a game can be won even after a muddle, after weeks of waving her off or
+with every favor taken, and that teaching her beats always offering 1 or always offering 4. No test
+covers the animations.
 
 ## The code
 
