@@ -47,3 +47,57 @@ All on the built page in Chromium, apart from the two cases above, which were th
   sizes. None made a second choice.
 - Caps Lock, Ctrl with P and C, the notebook's sorting, a crowded nest and crowded chimes. The "Spot" column
   still cuts off "Mrs. Okafor's porch" at 1280x800, which is only cosmetic.
+
+## 2027-01-08, of 43aa325
+
+One more bug, in saving. It's rare, but it loses the game. The code is the same as in the review
+above, so that bug is still there too.
+
+### The bug
+
+**A tab that's paused while she's flying wipes out all that you've played since in another tab.**
+
+- **Input.** Open a first game in two tabs of Chromium.
+  1. In the first, pay 1 peanut for the tile, set it, and press "Watch where she goes".
+  2. While she's in the air, go to the second tab, and pause the first one's process with
+     `kill -STOP`. That stands in for a system that suspends or stalls a tab in the background.
+  3. In the second, play six visits at 1 peanut each, setting or giving back what you can. It's now
+     midday on day 3, with 7 trades and 3 pieces set.
+  4. Wake the first with `kill -CONT`, and press nothing.
+- **The right answer.** Both tabs show day 3. README.md says that a tab that's behind catches up, and
+  that "one whole move may be lost" if both move within a few milliseconds. Here the tabs moved
+  seconds apart, and you made no choice in the one that was behind.
+- **What it did.** Both tabs went back to midday on day 1, with 1 trade and 1 piece, and gave no
+  warning. Neither a reload nor restarting the browser brought day 3 back. If you've started a
+  dragonfly in the second tab, that's lost too, and the old poppy returns.
+- It happened in all 13 tries, on her way out and on her way back. In four of them the first tab
+  wasn't stopped, but kept busy by a script for 7 seconds.
+- Nothing was lost if the first tab was paused after she had landed, was only hidden, was frozen by
+  Chromium itself, or was left and reached again by Back. I caused each pause by hand, so I can't say
+  how often a real device would.
+
+### Only cosmetic
+
+- On a phone, 320 to 430 px wide, "Past trades" cuts "Mrs. Okafor's" to "Mrs. Okafo", and you have to
+  scroll sideways to see what you paid.
+- At 320 px, the third of her tastes runs off the screen's edge once there's food on the saucer, and
+  the words spill out of "Add peanut" and "Add cheese".
+
+### What I tried
+
+All on the built page in Chromium, with nothing wrong except as above.
+
+- The ticket's seven cases.
+- 277 saves from random games, made by the code of 68f55a1 and of e319d8c. Each opened on its day with
+  no warning, and played on. So did a game left by the built page of 68f55a1.
+- 15 random games to the end, over the three mosaics, comparing what the sill says of breakfast,
+  nerve and the youngsters with what happened. One was won while she was in the air.
+- A game of 300 days and 897 trades. No move took over a tenth of a second.
+- Storage that's blocked, and storage that's full. Play goes on, and the page says that it can't save.
+- Killing the browser just after starting a new game, twice running, and with the clock set back. After
+  a crash an older game shows for a moment, but a move in it doesn't harm the newer one, even with
+  the processor 20 times slower.
+- Twenty sets of buttons at eight sizes from 320 to 1024 px wide, a phone on its side, dark mode, and
+  swiping on the picture.
+- Holding Enter, N after a click on a dialog's text, and the keys after a button has become disabled.
+  A double tap on "Back to the sill", where "Go to bed" lies under it, doesn't end the night.
