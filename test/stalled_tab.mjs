@@ -1,0 +1,72 @@
+#!/usr/bin/env node
+// A stalled tab goes on reading its own old copy of storage, which only a real browser shows.
+import assert from "node:assert/strict";
+import { after, describe, test } from "node:test";
+import { setTimeout as sleep } from "node:timers/promises";
+import { inNewBrowser, quit, until } from "./support/chromium.mjs";
+
+const firstTrade = ["Add peanut", "Offer 1", "Set it in the mosaic"];
+const legs = { out: "Off she goes", back: "Here she comes" };
+
+const shown = (tab) => tab.text(".date, .story h2, .plaque h2, .progress");
+
+function awaitText(tab, selector, text) {
+  return until(text, async () => (await tab.text(selector)) === text);
+}
+
+const awaitDoorKey = (tab) => awaitText(tab, ".story h2", "Mrs. Okafor’s gold door key");
+
+// Pays a peanut, sets or gives back what it bought, and carries on until she's off again.
+async function playVisit(tab) {
+  await tab.click("Add peanut", "Offer 1");
+  await until("her to set off", async () => {
+    if ((await tab.text(".story h2")) === legs.out) return true;
+    await tab.evaluate(`document.querySelector("#main-choice").click()`);
+  });
+  await awaitText(tab, "#main-choice", "Put out some food");
+}
+
+// Wakes the tab, gives it time for a whole flight, and checks each open tab, also after a reload.
+async function wakeAndExpect(stalled, others, expected) {
+  stalled.wake();
+  await sleep(3000);
+  for (const tab of [stalled, ...others]) {
+    await until(expected, async () => (await shown(tab)) === expected).catch(() => {});
+    assert.equal(await shown(tab), expected);
+    await tab.load();
+    assert.equal(await shown(tab), expected);
+  }
+}
+
+after(quit);
+
+describe("a tab that stalls", { concurrency: 6 }, () => {
+  for (const [leg, heading] of Object.entries(legs)) {
+    test(`on her way ${leg} catches up with day 3`, () =>
+      inNewBrowser(async (openTab) => {
+        const [first, second] = [await openTab(), await openTab()];
+        await first.click(...firstTrade, "Watch where she goes");
+        await first.stall(heading);
+        await awaitDoorKey(second);
+        for (let visit = 0; visit < 6; visit++) await playVisit(second);
+
+        await wakeAndExpect(first, [second], "Day 3, midday | A white crayon | The poppy | 3 of 12 pieces");
+        await first.click("Past trades");
+        assert.match(await first.text("tbody tr:has(.name)"), /^7\s/);
+      }));
+
+    test(`on her way ${leg} catches up with a new mosaic`, () =>
+      inNewBrowser(async (openTab) => {
+        const [first, second] = [await openTab(), await openTab()];
+        await first.click(...firstTrade, "Watch where she goes");
+        await first.stall(heading);
+        await awaitDoorKey(second);
+        await second.click("New mosaic", "Make the dragonfly");
+
+        const fresh = "Day 1, morning | A blue tile on your sill | The dragonfly | 0 of 12 pieces";
+        await wakeAndExpect(first, [second], fresh);
+        await first.click("Past trades");
+        assert.match(await first.text(".notebook"), /You haven’t traded with her yet/);
+      }));
+  }
+});
