@@ -38,6 +38,31 @@ async function wakeAndExpect(stalled, others, expected) {
   }
 }
 
+// Each of these leaves a tab about to save, and gives the input that will pile up while it's stalled.
+const aboutToSave = {
+  "her pick-up": { buttons: [...firstTrade, "Watch where she goes"], heading: legs.out },
+  "her landing": { buttons: [...firstTrade, "Watch where she goes"], heading: legs.back },
+  "three keys": { buttons: ["Add peanut"], keys: "nnn" },
+  "a click beside the window": { buttons: [], click: "Wave her off" },
+  "a click on the shelf": {
+    buttons: ["Add peanut", "Offer 1"],
+    heading: "It’s a deal",
+    click: "Blue tile: Set it in the mosaic",
+  },
+  "a new mosaic": { buttons: ["New mosaic"], click: "Make the sailboat" },
+};
+
+async function stallBeforeSaving(tab, { buttons, heading = "A blue tile on your sill", keys = "", click }) {
+  await tab.click(...buttons);
+  const point = click && (await tab.middleOf(click));
+  await tab.stall(heading);
+  for (const key of keys) tab.queueKey(key);
+  if (point) tab.queueClick(point);
+
+  // By then any timer is overdue, and is ahead of the other tab's news.
+  await sleep(1500);
+}
+
 after(quit);
 
 describe("a tab that stalls", { concurrency: 6 }, () => {
@@ -67,6 +92,39 @@ describe("a tab that stalls", { concurrency: 6 }, () => {
         await wakeAndExpect(first, [second], fresh);
         await first.click("Past trades");
         assert.match(await first.text(".notebook"), /You haven’t traded with her yet/);
+      }));
+  }
+
+  // With the other tab closed, nothing is left that could put its game back.
+  for (const [name, situation] of Object.entries(aboutToSave)) {
+    for (const other of ["open", "closed"]) {
+      test(`before ${name} keeps the game of a tab that's ${other}`, () =>
+        inNewBrowser(async (openTab) => {
+          const first = await openTab();
+          await stallBeforeSaving(first, situation);
+          const second = await openTab();
+          await second.click("New mosaic", "Make the dragonfly");
+          await awaitText(second, ".plaque h2", "The dragonfly");
+          if (other === "open") await second.click(...firstTrade);
+          await awaitText(second, ".progress", `${other === "open" ? 1 : 0} of 12 pieces`);
+
+          const expected = await shown(second);
+          if (other === "closed") await second.close();
+          await wakeAndExpect(first, other === "open" ? [second] : [], expected);
+        }));
+    }
+  }
+
+  for (const [name, expected] of Object.entries({
+    "her pick-up": "Day 1, midday | Mrs. Okafor’s gold door key | The poppy | 1 of 12 pieces",
+    "a click beside the window": "Day 1, morning | No deal | The poppy | 0 of 12 pieces",
+    "a new mosaic": "Day 1, morning | A blue tile on your sill | The sailboat | 0 of 12 pieces",
+  })) {
+    test(`before ${name} goes ahead with it, if it has missed nothing`, () =>
+      inNewBrowser(async (openTab) => {
+        const tab = await openTab();
+        await stallBeforeSaving(tab, aboutToSave[name]);
+        await wakeAndExpect(tab, [], expected);
       }));
   }
 });

@@ -124,6 +124,28 @@ class Tab {
     }
   }
 
+  middleOf(label) {
+    return this.evaluate(`{
+      const button = ${findButton(label)};
+      button.scrollIntoView({ block: "center" });
+      const { x, y, width, height } = button.getBoundingClientRect();
+      ({ x: x + width / 2, y: y + height / 2 });
+    }`);
+  }
+
+  // These two don't wait for the tab, which takes its input only once it wakes.
+  queueKey(key) {
+    for (const type of ["keyDown", "keyUp"]) {
+      this.send("Input.dispatchKeyEvent", { type, key, code: `Key${key.toUpperCase()}` });
+    }
+  }
+
+  queueClick(point) {
+    for (const type of ["mousePressed", "mouseReleased"]) {
+      this.send("Input.dispatchMouseEvent", { type, ...point, button: "left", clickCount: 1 });
+    }
+  }
+
   // Blocks the tab from when it shows this heading until `wake`, so its timers and messages pile up.
   async stall(heading) {
     await this.evaluate(`(function watch() {
