@@ -5,7 +5,7 @@ cheese. Each price teaches her what colors, shapes and shines are worth, and so 
 whoever it belongs to. Finish a twelve-piece mosaic, with none of the neighbors missing anything.
 
     stet run --watch    # serves it at http://127.0.0.1:8080
-    stet test
+    stet test --scripts # the script in test/ needs node and Chromium
     stet prove
     stet release        # writes the site to site/dist
 
@@ -155,8 +155,16 @@ site/src/app.stet, and rest on Stet's experimental model of a page.
   starts afresh. That and the warning are only tested.
 - It's only tested that the game is saved in `:unsent`, the part of Stet's storage that outlasts a
   crash. No test kills a browser.
-- Two tabs are only tested. One that finds itself behind drops your choice, and catches up. A browser
-  has no lock on its storage, so if both move within a few milliseconds, one whole move may be lost.
+
+**A tab that's behind never undoes play from another.** It drops your choice, even of a new mosaic,
+and catches up, however long it was away.
+- Before any save, a tab either waits for the other tabs' news, or finds that it has had it in the
+  last half second. Just that step is proved. That it's enough is only tested, by stalling tabs in
+  Chromium.
+- So a choice that's made as a tab wakes takes a moment, and she flies more slowly in a hidden tab.
+- A browser has no lock on its storage, so if both tabs move at once, one whole move may be lost. Nor
+  can a tab notice a stall that starts in the millisecond that it takes to save, or a very short one:
+  under half a second, or longer where all its timers are late, as when it's hidden.
 
 All the rest is only tested: her nerve and prices, when the youngsters come, just how much food
 you're given, hearts and rosettes, that each lane has enough pieces, and that the forecast comes true.
@@ -170,6 +178,7 @@ covers the animations.
 |-|-|
 | rules/ | The game, with no page in it. Start at game.stet. Only proofs use outlook.stet, favor_terms.stet and counting.stet. |
 | session.stet | The saved game, the saucer and the timing of her flights. |
+| news.stet | Whether this tab has heard all that other tabs have saved. |
 | story.stet, choices.stet, words.stet, keys.stet | What the page says, and what its buttons and keys do. |
 | views/ | The parts of the page. |
 | samples/ | Real saves from earlier versions, which tests load. |

@@ -2,6 +2,7 @@ import extra/zoomable { Zoomable }
 import widgets/toasts
 import widgets/tooltips
 import ./keys
+import ./news
 import ./rules/game { Game }
 import ./session
 import ./views/counter { Counter }
@@ -23,6 +24,14 @@ claim never uses session.save_new_game except [NewGame]
 // game into text, so it's only tested that what's written is the game that resulted.
 claim before Storage.set(_, _, _) { Game.play returned _ or Game.new returned _ }
 claim before Storage.set_if_unchanged(_, _, _, _) { Game.play returned _ or Game.new returned _ }
+
+// A stalled tab would save over newer play. So whatever saves has first waited for other tabs'
+// news, or found that it has just had it.
+claim before Storage.set(_, _, _) { news.catch_up returned _ or news.is_recent returned true }
+
+claim before Storage.set_if_unchanged(_, _, _, _) {
+  news.catch_up returned _ or news.is_recent returned true
+}
 
 view Page() {
   var is_choosing = false

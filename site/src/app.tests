@@ -137,6 +137,31 @@ test "in a tab that's behind, every control just brings it up to date" {
   expect not tab.has_text(css("body"), "so relieved")
 }
 
+test "a tab that's behind doesn't replace the newer game with a new mosaic" {
+  (tab, ahead) = open_behind(Game(:poppy, 5))
+  for button in ["New mosaic", "Make the sailboat"] { tab.click(button) }
+  expect tab.stored(:unsent, "magpie") == ahead and tab.has_text(css(".date"), "Day 2,")
+}
+
+test "a tab that has been away saves nothing while another's moves are still coming in" {
+  tab = open_tab("/")
+  tab.hide()
+  wait(1s)
+  tab.show()
+  for night in 1..=6 {
+    ahead = players.first_game_on_night(night)
+    tab.store(:unsent, "magpie", json.encode(ahead))
+    tab.press("n")
+    wait(100ms)
+    expect saved_game(tab) == ahead
+  }
+
+  wait(1s)
+  expect tab.texts(css(".date")) == ["Day 6, night"]
+  tab.press("n")
+  expect tab.texts(css(".date")) == ["Day 7, morning"]
+}
+
 test "she still lands in a tab that's behind" {
   move = each(game.Move.pick_up, game.Move.land)
   (tab, _) = open_behind(game_before(next => next == move))

@@ -1,6 +1,7 @@
 // The game that's being played, which the browser keeps between visits.
 import storage
 import widgets/toasts
+import ./news
 import ./rules/food { Food }
 import ./rules/forecast
 import ./rules/game { Game, Move }
@@ -17,7 +18,7 @@ live inherited = storage.slot("magpie", Game(:poppy, first_seed))
 
 // In any other area, a browser that's killed can lose a minute of moves.
 live saved =
-  storage.slot("magpie", @inherited.value, area: :unsent, on.outside_change: @saucer = Food {})
+  storage.slot("magpie", @inherited.value, area: :unsent, on.outside_change: hear_other_tab())
 
 pub live now: Game = @saved.value
 
@@ -29,19 +30,34 @@ pub live plan = forecast.next_errand(@now, @saucer)
 // If your offer would send her away, her plan is made with the trinket in her nest, and not yours.
 pub live planned_from = forecast.starting_point(@now, @saucer)
 
-pub fn play(move: Move) {
-  // If this tab has missed another's moves, your choice was about something else, and is dropped.
+fn hear_other_tab() {
+  news.note_change()
+  @saucer = Food {}
+}
+
+// If this tab has missed another's moves, your choice was about something else, and is dropped.
+fn was_behind() -> Bool {
+  heard = news.changes_heard
+  if not news.is_recent() { await news.catch_up() }
   shown = @now
   @saved.read_again()
-  if @now != shown { return }
+  @now != shown or news.changes_heard != heard
+}
 
+pub action play(move: Move) {
+  skip if running
+
+  if await was_behind() { return }
   if move is :give_back(id) and @now.allows(move) { toasts.show(story.thanks(@now, id)) }
   if move is :ask_favor(id) and @now.allows(move) { toasts.show(story.delivery(@now, id)) }
   save_move(move)
   if @now.stage is not :bargaining(_, _) { @saucer = Food {} }
 }
 
-pub fn start(pattern: Pattern) {
+pub action start(pattern: Pattern) {
+  skip if running
+
+  if await was_behind() { return }
   save_new_game(pattern)
   @saucer = Food {}
 }
@@ -66,7 +82,8 @@ task fly {
   restart on @now.stage
 
   move = [Move.pick_up, :land].first_where(hers => @now.allows(hers)) else return
-  await sleep(flight_time)
+  await sleep(flight_time - news.short_pause)
+  await news.catch_up()
   save_move(move)
 }
 
