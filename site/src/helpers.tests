@@ -1,6 +1,6 @@
 // Steps and questions that the page tests share.
 import json
-import test_tabs { BrowserTab, css, open_tab, wait }
+import test_tabs { BrowserTab, css, open_blank_tab, open_tab, wait }
 import ./rules/game { Game }
 import ./rules/lane { Neighbor }
 
@@ -20,6 +20,14 @@ pub fn open_game(state: Game) -> BrowserTab {
   tab = open_tab("/")
   tab.store(:unsent, "magpie", json.encode(state))
   tab.reload()
+  tab
+}
+
+pub fn open_phone(width: Int, height: Int) -> BrowserTab {
+  tab = open_blank_tab()
+  tab.add_touch_screen()
+  tab.resize(width, height)
+  tab.visit("/")
   tab
 }
 

@@ -1,5 +1,5 @@
-import test_tabs { BrowserTab, css, open_tab }
-import ../helpers { await_visit, body, heading, open_at_theft, pantry, pay, serve }
+import test_tabs { BoundingBox, BrowserTab, css, open_tab, wait }
+import ../helpers { await_visit, body, heading, open_at_theft, open_phone, pantry, pay, serve }
 import ../rules/game { Game }
 import ../rules/haggling
 import ../rules/players
@@ -126,4 +126,39 @@ test "another blue square is called junk while the last one that you need is on 
   tab = open_at_standoff()
   serve(tab, 3)
   expect tab.texts(css(".plan :is(strong, .badge)")) == ["a blue toy block", "Junk"]
+}
+
+fn buttons(tab: BrowserTab) -> List<BoundingBox> { tab.bounding_boxes(css(".counter button")) }
+
+// A button shrinks about its middle while it's pressed, so that's the point to compare.
+fn have_stayed(tab: BrowserTab, start: [BoundingBox]) -> Bool {
+  for index, now in buttons(tab) {
+    across = now.x - start[index].x + (now.width - start[index].width) / 2.0
+    down = now.y - start[index].y + (now.height - start[index].height) / 2.0
+    if across.abs() + down.abs() > 0.01 { return false }
+  }
+
+  true
+}
+
+test "on a phone, three taps in one place put out three peanuts, and no button moves" {
+  set_time_limit(120s)
+  (width, height, depth) = each((360, 800, 0.5), (320, 700, 0.5), (390, 844, 0.9))
+  tab = open_phone(width, height)
+  start = buttons(tab)
+  for _ in 0..3 {
+    tab.finger_down("Add peanut", start[0].width / 2.0, start[0].height * depth)
+    tab.finger_up()
+    wait(500ms)
+    expect have_stayed(tab, start)
+  }
+
+  expect tab.count(css(".saucer .peanut")) == 3 and heading(tab) == "A blue tile on your sill"
+  for _ in 0..3 {
+    tab.tap("Take back peanut")
+    wait(500ms)
+    expect have_stayed(tab, start)
+  }
+
+  expect tab.count(css(".saucer .peanut")) == 0
 }
