@@ -33,6 +33,18 @@ pub fn first_game_on_night(night: Int) -> Game {
   state
 }
 
+// The last time that she waits for an offer within this many moves.
+pub fn offer_after(player: Player, pattern: Pattern, seed: Int, moves: Int) -> Game {
+  var state = Game(pattern, seed)
+  var found = state
+  for _ in 0..moves {
+    state.play(next_move(player, state))
+    if state.stage is :bargaining(_, _) and not state.is_won() { found = state }
+  }
+
+  found
+}
+
 // A miser who waves off junk, and sets or gives back everything else at once.
 pub fn choosy_move(state: Game) -> Move {
   for id in state.goods.at(:shelf) {

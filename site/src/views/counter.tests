@@ -2,7 +2,8 @@ import test_tabs { BoundingBox, BrowserTab, css, open_tab, wait }
 import ../helpers { await_visit, body, heading, open_at_theft, open_phone, pantry, pay, serve }
 import ../rules/game { Game }
 import ../rules/haggling
-import ../rules/players
+import ../rules/mosaic { Pattern }
+import ../rules/players { Player }
 
 with test_tabs
 
@@ -161,4 +162,32 @@ test "on a phone, three taps in one place put out three peanuts, and no button m
   }
 
   expect tab.count(css(".saucer .peanut")) == 0
+}
+
+type Width = Int where 320 <= it <= 1400
+
+test "on any visit and at any width, no button moves as the saucer fills and empties" (
+  player: Player,
+  pattern: Pattern,
+  seed: u16,
+  moves: u8,
+  width: Width,
+) {
+  set_time_limit(120s)
+  tab = helpers.open_game(players.offer_after(player, pattern, seed, moves))
+
+  // The second width is always a phone's.
+  for pixels in [width, 320 + width % 110] {
+    tab.resize(pixels, 800)
+    start = buttons(tab)
+    for (button, key) in [
+      ("Add peanut", "p"), ("Take back peanut", "shift+p"), ("Add cheese", "c"),
+      ("Take back cheese", "shift+c"),
+    ] {
+      while tab.is_enabled(button) {
+        tab.press(key)
+        expect have_stayed(tab, start)
+      }
+    }
+  }
 }
