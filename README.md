@@ -166,6 +166,9 @@ and catches up, however long it was away.
   can a tab notice a stall that starts in the millisecond that it takes to save, or a very short one:
   under half a second, or longer where all its timers are late, as when it's hidden.
 
+**Adding or taking back food never moves a button.** That's only tested, on drawn visits at widths
+from 320 up.
+
 All the rest is only tested: her nerve and prices, when the youngsters come, just how much food
 you're given, hearts and rosettes, that each lane has enough pieces, and that the forecast comes true.
 Automatic players test that a game can be won even after a muddle, after weeks of waving her off or

@@ -1,5 +1,6 @@
 // Steps and questions that the page tests share.
 import json
+import random
 import test_tabs { BrowserTab, css, open_blank_tab, open_tab, wait }
 import ./rules/game { Game }
 import ./rules/lane { Neighbor }
@@ -23,12 +24,26 @@ pub fn open_game(state: Game) -> BrowserTab {
   tab
 }
 
+// The words are larger on a touch screen.
 pub fn open_phone(width: Int, height: Int) -> BrowserTab {
   tab = open_blank_tab()
   tab.add_touch_screen()
   tab.resize(width, height)
   tab.visit("/")
   tab
+}
+
+// The game with a touch screen for half of the seeds, and with a mouse for the rest.
+pub fn open_on_drawn_device(state: Game, seed: Int) -> BrowserTab {
+  tab = if seed % 4 < 2 { open_phone(320, 700) } else { open_tab("/") }
+  tab.store(:unsent, "magpie", json.encode(state))
+  tab
+}
+
+// The narrowest screen, some other phone's, and any wider one.
+pub fn drawn_widths(seed: Int) -> List<Int> {
+  var rng = random.new(seed)
+  [320, 321 + rng.below(130), 451 + rng.below(950)]
 }
 
 pub fn serve(tab: BrowserTab, peanuts: Int, cheese: Int = 0) {

@@ -1,6 +1,6 @@
 // Looks ahead for the player: what a trade teaches the magpie, and where it sends her next.
 import ./errands { Errand }
-import ./food { Food, Reward }
+import ./food { Food, Reward, cheese_value, saucer_limit }
 import ./game { Game }
 import ./looks { Feature }
 import ./tastes { Tastes, Worth }
@@ -9,6 +9,17 @@ import ./trades { Trade }
 pub data Shift { key feature: Feature, before: Worth, after: Worth }
 
 pub type Verdict = piece | junk | owned
+
+// A saucer for each value that you could put out on this visit, including nothing.
+pub fn possible_saucers(state: Game) -> List<Food> {
+  if state.stage is not :bargaining(_, _) { return [] }
+  List
+    .filled_by(saucer_limit + 1, value => {
+      cheese = min(state.goods.pantry.cheese, value / cheese_value)
+      Food { cheese, peanuts: value - cheese * cheese_value }
+    })
+    .filter(saucer => state.goods.pantry.covers(saucer))
+}
 
 // Whether this is your last offer, and too low for her.
 pub fn would_leave(take state: Game, saucer: Food) -> Bool {

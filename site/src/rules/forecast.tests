@@ -59,3 +59,17 @@ test "what's on the sill is called a piece just when it can be set" (pattern: Pa
     state.play(players.next_move(:miser, state))
   }
 }
+
+test "there's a possible saucer for just the values that you could put out" {
+  var state = Game(:poppy, 5)
+  state.play(:offer(Food { peanuts: each(1..=6), cheese: each(0, 1) }))
+  expect possible_saucers(state).is_empty()
+  for move in [game.Move.carry_on, :pick_up, :land] { state.play(move) }
+
+  var values = Set<Int>()
+  for peanuts in 0..=state.goods.pantry.peanuts {
+    for cheese in 0..=state.goods.pantry.cheese { _ = values.add(Food { peanuts, cheese }.value()) }
+  }
+
+  expect Set.of(possible_saucers(state).map(saucer => saucer.value())) == values
+}

@@ -1,5 +1,6 @@
 // Automatic players. They show that a game can be won, and that how you pay makes a difference.
 import json
+import random
 import ./food { Food, cheese_value, saucer_limit }
 import ./forecast
 import ./game { Game, Move }
@@ -33,16 +34,18 @@ pub fn first_game_on_night(night: Int) -> Game {
   state
 }
 
-// The last time that she waits for an offer within this many moves.
-pub fn offer_after(player: Player, pattern: Pattern, seed: Int, moves: Int) -> Game {
-  var state = Game(pattern, seed)
-  var found = state
-  for _ in 0..moves {
-    state.play(next_move(player, state))
-    if state.stage is :bargaining(_, _) and not state.is_won() { found = state }
+// A game in which she's waiting for an offer. For an odd seed it's your last one.
+pub fn drawn_offer(seed: Int) -> Game {
+  var rng = random.new(seed)
+  loop {
+    var state = Game(Pattern.all[rng.below(3)], rng.below(1000))
+    player = Player.all[rng.below(3)]
+    for _ in 0..rng.below(200) { state.play(next_move(player, state)) }
+    if seed % 2 == 1 { state.play(offer(state, 1)) }
+    if state.stage is :bargaining(_, refused) and (refused is none) == (seed % 2 == 0) {
+      return state
+    }
   }
-
-  found
 }
 
 // A miser who waves off junk, and sets or gives back everything else at once.

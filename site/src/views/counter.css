@@ -14,8 +14,10 @@
 .jar small { font-size: .75rem; font-weight: 400; color: var(--muted-foreground) }
 
 .buttons { display: flex; gap: .5rem }
-.buttons button { height: 2.75rem }
-.buttons .primary { flex: 1; font-size: 1rem }
+.buttons button { height: 2.75rem; min-width: 0; line-height: 1.1; white-space: normal }
+
+/* Its label changes with the saucer, and so has no say in its width. */
+.buttons .primary { flex: 1; min-width: 45%; padding-inline: .4rem; font-size: 1rem }
 
 @media (max-width: 24rem) {
   .counter { padding-inline: .6rem; --thumbnail: 1.25rem }

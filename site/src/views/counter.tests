@@ -2,8 +2,7 @@ import test_tabs { BoundingBox, BrowserTab, css, open_tab, wait }
 import ../helpers { await_visit, body, heading, open_at_theft, open_phone, pantry, pay, serve }
 import ../rules/game { Game }
 import ../rules/haggling
-import ../rules/mosaic { Pattern }
-import ../rules/players { Player }
+import ../rules/players
 
 with test_tabs
 
@@ -164,20 +163,13 @@ test "on a phone, three taps in one place put out three peanuts, and no button m
   expect tab.count(css(".saucer .peanut")) == 0
 }
 
-type Width = Int where 320 <= it <= 1400
-
-test "on any visit and at any width, no button moves as the saucer fills and empties" (
-  player: Player,
-  pattern: Pattern,
-  seed: u16,
-  moves: u8,
-  width: Width,
-) {
+test "on any visit and at any width, no button moves as the saucer fills and empties" {
   set_time_limit(120s)
-  tab = helpers.open_game(players.offer_after(player, pattern, seed, moves))
 
-  // The second width is always a phone's.
-  for pixels in [width, 320 + width % 110] {
+  // Stet would draw hundreds of cases, and each takes seconds in Chromium.
+  seed = each(0..12)
+  tab = helpers.open_on_drawn_device(players.drawn_offer(seed), seed)
+  for pixels in helpers.drawn_widths(seed) {
     tab.resize(pixels, 800)
     start = buttons(tab)
     for (button, key) in [
