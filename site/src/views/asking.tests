@@ -142,3 +142,20 @@ test "a favor can be asked on a phone" {
   tab.tap("Make the swap")
   expect in_chimes(tab) == [6, 0, 0]
 }
+
+test "when a favor has brought the last piece, the main button or N sets it, and wins that night" {
+  var state = first_game_on_night(3)
+  tab = open_game(state)
+  tab.click("Ask Luis for the blue tile from the duck pond")
+  tab.click("Make the swap")
+  expect tab.texts(css("#main-choice")) == ["Go to bed"]
+  tab.click("Blue tile: Set it in the mosaic")
+
+  state = saved_game(tab) else panic("the game should have been saved")
+  players.play_until_night(edit state, 10)
+  tab.store(:unsent, "magpie", json.encode(state))
+  ask(tab, favors.red_crystals_at_kiln[1])
+  expect tab.texts(css("#main-choice")) == ["Set it in the mosaic"]
+  if each(false, true) { tab.press("n") } else { tab.click("Set it in the mosaic") }
+  expect body(tab).starts_with("It took 10 days and 30 trades. She stole 9 times")
+}
