@@ -63,7 +63,9 @@ where every trinket is. The browser keeps your game, even through a crash.
     lane's list goes first, and hangs in that neighbor's wind chime for good, where she never goes.
   - A favor is neither a trade nor a theft. It uses no food or errand, and teaches her nothing.
 - **The end.** You can't lose. There are rosettes for finishing by day 8, for 4 thefts or fewer, and
-  for losing no hearts.
+  for losing no hearts. At night, if the pieces on your shelf would fill every empty slot, the main
+  button and N set them, one a press, starting with what's first in the lane's list. On any other
+  night they go to bed.
 
 ## The rules that it keeps
 

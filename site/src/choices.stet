@@ -1,6 +1,7 @@
 // What the buttons beside the window say and do at each stage.
 import ./rules/begging
 import ./rules/food { Food }
+import ./rules/forecast
 import ./rules/game { Game, Move, errands_per_day }
 import ./words
 
@@ -25,7 +26,7 @@ pub fn main_choice(state: Game, saucer: Food) -> Choice? {
     :traded(id) => use_for(state, id) else carry_on(state)
     :flown_off(_) => carry_on(state)
     :begging(count) => feed(begging.meal(count, state.goods.pantry))
-    :night(_) => Choice { label: "Go to bed", move: :sleep }
+    :night(_) => finishing_piece(state) else Choice { label: "Go to bed", move: :sleep }
   }
 }
 
@@ -48,6 +49,13 @@ pub fn use_for(state: Game, id: Size) -> Choice? {
   if not state.allows(:give_back(id)) { return none }
   owner = try state.goods.trinkets[id].kind.owner
   Choice { label: "Give it back to {owner.title}", move: :give_back(id) }
+}
+
+// Going to bed with the rest of the mosaic on your shelf would cost you a day.
+fn finishing_piece(state: Game) -> Choice? {
+  if not forecast.shelf_would_finish(state) { return none }
+  id = try state.goods.at(:shelf).first_where(kept => state.allows(:set_piece(kept)))
+  use_for(state, id)
 }
 
 // Bedtime is the last chance to give something back before it costs a heart.

@@ -3,6 +3,7 @@ import ./errands { Errand }
 import ./food { Food, Reward, cheese_value, saucer_limit }
 import ./game { Game }
 import ./looks { Feature }
+import ./mosaic { Slot }
 import ./tastes { Tastes, Worth }
 import ./trades { Trade }
 
@@ -79,6 +80,24 @@ pub fn verdict(state: Game, id: Size) -> Verdict {
   in_hand = stock.find(place => place.is_yours() or place == :magpie)
   rivals = in_hand.count(other => other != id and example.takes(stock.trinkets[other]))
   if rivals < slots.size { :piece } else { :junk }
+}
+
+pub fn empty_slots(state: Game) -> List<Slot> {
+  var empty = List<Slot>()
+  for index, slot in state.pattern.slots() {
+    if not state.goods.places.has(:mosaic(index)) { empty.push(slot) }
+  }
+
+  empty
+}
+
+// Whether your shelf has a piece for every empty slot.
+pub fn shelf_would_finish(state: Game) -> Bool {
+  (empty, shelf) = (empty_slots(state), state.goods.at(:shelf))
+  empty.all(slot => {
+    alike = empty.count(other => other.color == slot.color and other.shape == slot.shape)
+    shelf.count(id => slot.takes(state.goods.trinkets[id])) >= alike
+  })
 }
 
 // Whether this would be her very next errand if you gave it back now.
