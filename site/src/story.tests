@@ -2,6 +2,7 @@
 import json
 import test_tabs { BrowserTab, css, open_tab }
 import ./helpers { await_visit, body, heading, in_chimes, open_game, pantry, pay, saved_game }
+import ./rules/favors { gold_cap, gold_marble }
 import ./rules/giving_up { blue_tile, brought_back, door_key }
 import ./rules/players { choosy_game_at }
 
@@ -90,6 +91,33 @@ test "the sill names a chime for a spare piece as soon as you fill its slot" {
   expect body(tab).contains("she never gives up on what an empty slot takes")
   tab.click("Gold marble: Set it in the mosaic")
   expect body(tab).contains("it will hang in Luis’s wind chime")
+}
+
+// The gold marble has been on your shelf since night 3, and from day 9 you've waved off everything.
+fn cap_back_on_day_13() -> Game {
+  var state = players.first_game_on_night(3)
+  state.play(:ask_favor(gold_marble))
+  players.play_until_night(edit state, 8, kept: gold_marble)
+  while state.day < 13 {
+    for move in [game.Move.wave_off, :carry_on, :sleep, :pick_up, :land] { state.play(move) }
+  }
+
+  state
+}
+
+test "the sill says that a spare piece is kept only until you've set your own" {
+  tab = open_game(cap_back_on_day_13())
+  expect heading(tab) == "A gold bottle cap" and tab.texts(css(".date")) == ["Day 13, morning"]
+  expect body(tab)
+    == "You already have a piece for that slot on your shelf. It’s from her nest, "
+      + "and she won’t give up on this one until you’ve set yours. She will take any offer."
+
+  is_set = each(false, true)
+  if is_set { tab.click("Gold marble: Set it in the mosaic") }
+  expect body(tab).contains("it will hang in Luis’s wind chime") == is_set
+  tab.click("Wave her off")
+  expect saved_game(tab)?.goods.places.get(gold_cap)
+    == if is_set { :chime(:luis) } else { :nest(13) }
 }
 
 test "a tab that's behind doesn't wave away the marble, which it never showed" {
