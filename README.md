@@ -12,12 +12,6 @@ whoever it belongs to. Finish a twelve-piece mosaic, with none of the neighbors 
 It's written in Stet, and drawn in HTML and SVG. Stet's pages are experimental, and this one has
 been tried only in Chromium.
 
-## An open question
-
-Should she also give up on a neighbor's thing, or on a piece that an empty slot takes? For now she
-doesn't. No chime may ever hold either, since nothing leaves a chime, and the game might then be
-impossible to win. So she gives up only on junk, and the rest goes back to her nest each time.
-
 ## How to play
 
 Put food on the saucer, and a dotted line shows where that price would send her. Make the offer, and
@@ -41,8 +35,9 @@ where every trinket is. The browser keeps your game, even through a crash.
   - It's the neighbor who fetches from its site, as "Favors" lists them, whatever their hearts and
     whatever they're missing. This is no favor, so it neither uses up the night's nor counts toward
     a price. Like any waving off, it costs no food and teaches her nothing.
-  - She never gives up on a neighbor's thing, or on one that an empty slot takes, even if you have
-    another for that slot on your shelf. Those go back to her nest, and the sill says so.
+  - She never gives up on a neighbor's thing, or on one that an empty slot takes, even if those then
+    take all her errands. They go back to her nest, and the sill says so. If you already have a piece
+    for that slot on your shelf, it says that she won't give up on hers until you've set yours.
   - Whatever is in her nest has been turned down once, even if she left over too low an offer, and
     even in a game that was saved before she could give up.
 - **Begging.** Paying 3 or more also brings her youngsters at dusk, and feeding them brings more.

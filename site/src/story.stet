@@ -45,10 +45,23 @@ fn arrival(state: Game, id: Size) -> Passage {
     }
   }
 
+  verdict = forecast.verdict(state, id)
   Passage {
     heading: capitalized(words.a(state.goods.trinkets[id])),
-    body: "{appraisal(forecast.verdict(state, id))} {motive(state, id)}",
+    body: if verdict == :junk and state.unsold.has(id) and not state.would_give_up(id) {
+      spare(state, id)
+    } else {
+      "{appraisal(verdict)} {motive(state, id)}"
+    },
   }
+}
+
+// You don't need this, but a slot that takes it is empty until you set what's on your shelf.
+fn spare(state: Game, id: Size) -> Text {
+  gaps = forecast.empty_slots(state).count(slot => slot.takes(state.goods.trinkets[id]))
+  yours = if gaps == 1 { "a piece for that slot" } else { "pieces for those slots" }
+  "You already have {yours} on your shelf. It’s from her nest, and she won’t give up on this one "
+    + "until you’ve set yours. She will take any offer."
 }
 
 table appraisal(verdict: Verdict) -> Str {

@@ -13,6 +13,15 @@ const crayon_warning = "If you wave her off, it will hang in Mr. Bell’s wind c
 
 fn in_nest(tab: BrowserTab) -> Int { tab.count(css(".hoard .trinket")) }
 
+// Waves off everything, until she lands on the morning of this day.
+fn waving_off_until(take state: Game, day: Int) -> Game {
+  while state.day < day {
+    for move in [game.Move.wave_off, :carry_on, :sleep, :pick_up, :land] { state.play(move) }
+  }
+
+  state
+}
+
 test "the first time that you wave off the crayon, no chime comes into it" {
   tab = open_game(choosy_game_at(4, 1))
   expect heading(tab) == "A white crayon" and not body(tab).contains("chime")
@@ -80,16 +89,27 @@ test "a game that was saved with the crayon back for the third time carries on" 
 }
 
 test "the sill says why she won't give up on a piece, or on a neighbor's thing" {
-  (id, kept) = each((blue_tile, "what an empty slot takes"), (door_key, "a neighbor’s thing"))
+  // By the time that the tile is back, your shelf has enough blue squares without it.
+  (id, reason) = each(
+    (blue_tile, "You already have pieces for those slots on your shelf."),
+    (door_key, "she never gives up on a neighbor’s thing."),
+  )
+
   tab = open_game(brought_back(Game(:poppy, 5), id))
-  expect body(tab).contains("she never gives up on {kept}.") and not body(tab).contains("chime")
+  expect body(tab).contains(reason) and not body(tab).contains("chime")
   tab.click("Wave her off")
   expect heading(tab) == "No deal" and in_nest(tab) == 1 and in_chimes(tab) == [0, 0, 0]
 }
 
+test "the sill says that she never gives up on a piece that you still need" {
+  tab = open_game(waving_off_until(Game(:poppy, 5), 15))
+  expect heading(tab) == "A blue tile" and body(tab).starts_with("It would fit your mosaic!")
+  expect body(tab).contains("she never gives up on what an empty slot takes.")
+}
+
 test "the sill names a chime for a spare piece as soon as you fill its slot" {
   tab = open_game(giving_up.spare_brought_back())
-  expect body(tab).contains("she never gives up on what an empty slot takes")
+  expect body(tab).contains("she won’t give up on this one until you’ve set yours")
   tab.click("Gold marble: Set it in the mosaic")
   expect body(tab).contains("it will hang in Luis’s wind chime")
 }
@@ -99,11 +119,7 @@ fn cap_back_on_day_13() -> Game {
   var state = players.first_game_on_night(3)
   state.play(:ask_favor(gold_marble))
   players.play_until_night(edit state, 8, kept: gold_marble)
-  while state.day < 13 {
-    for move in [game.Move.wave_off, :carry_on, :sleep, :pick_up, :land] { state.play(move) }
-  }
-
-  state
+  waving_off_until(state, 13)
 }
 
 test "the sill says that a spare piece is kept only until you've set your own" {
@@ -138,6 +154,7 @@ test "all that the sill says of a thing from her nest comes true" (
       said = tell(state).body
       expect said.contains("wind chime") == at_once and said.contains("no use") == at_once
       expect said.contains("until you’ve set yours") == (once_tidied and not at_once)
+      expect said.starts_with("You already have") == (once_tidied and not at_once)
       expect said.contains("never gives up") == not once_tidied
     }
 
