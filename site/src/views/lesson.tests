@@ -1,5 +1,5 @@
 import test_tabs { BrowserTab, css, open_tab }
-import ../helpers { await_visit, body, heading, open_at_theft, pay, serve }
+import ../helpers { await_visit, body, fits_in, heading, open_at_theft, open_phone, pay, serve }
 import ../rules/game { Game }
 import ../rules/players
 
@@ -84,4 +84,16 @@ test "a piece that she'll leave with doesn't make the next one like it junk" {
   tab = open_at_last_offer(1, 6, 2)
   expect tab.texts(css(".plan :is(small, .badge)")) == [leaving, "Fits"]
   expect tab.count(css(".route.to-piece")) == 1
+}
+
+test "at 320 wide, her tastes, the badge and the food buttons' words are whole" {
+  set_time_limit(120s)
+  tab = if each(false, true) { open_phone(320, 700) } else { open_tab("/") }
+  tab.resize(320, 700)
+  tab.press("p")
+  expect tab.texts(css(".figures")) == List.filled(3, Text("2.00 → 1.50"))
+  expect tab.texts(css(".plan :is(strong, .badge)"))
+    == ["Mrs. Okafor’s gold door key", "A neighbor’s"]
+  expect fits_in(tab, ".figures, .badge", ".lesson") and fits_in(tab, ".jar span", ".jar .add")
+  expect not tab.overflows_horizontally(css("html"))
 }

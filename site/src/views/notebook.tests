@@ -1,5 +1,5 @@
 import test_tabs { BrowserTab, css, open_tab }
-import ../helpers { open_at_theft, pay }
+import ../helpers { await_visit, is_table_whole, open_at_theft, open_phone, pay }
 
 with test_tabs
 
@@ -61,4 +61,24 @@ test "with the keys alone, you can find out whose the ring on the porch is" {
   helpers.open_last_leaf_by_keys(tab)
   expect rows(tab)
     .has("Mrs. Okafor’s silver ring | Round, sparkly | Mrs. Okafor’s porch | Still there")
+}
+
+test "on a phone, a past trade's trinket and price can be read without scrolling sideways" {
+  set_time_limit(120s)
+  tab = open_phone(360, 800)
+  pay(tab, 1)
+  tab.click("Set it in the mosaic")
+  await_visit(tab)
+  pay(tab, 1)
+  tab.click("Past trades")
+  expect rows(tab)[0] == "2 | Mrs. Okafor’s gold door key | First offer | 1" and is_table_whole(tab)
+}
+
+test "on a wide screen, the lane gives each spot in full" {
+  tab = open_tab("/")
+
+  // The second is what a scroll bar leaves. A test can't see the first's cut, of under two pixels.
+  tab.resize(each(1280, 1265), 800)
+  tab.click("The lane")
+  expect tab.is_visible(css("td", text: "Mrs. Okafor’s porch")) and is_table_whole(tab)
 }
