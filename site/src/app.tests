@@ -1,6 +1,6 @@
 import json
 import test_tabs { BrowserTab, css, open_blank_tab, open_tab, wait }
-import ./helpers { body, heading, pantry, pay, saved_game }
+import ./helpers { body, fits_in, heading, is_table_whole, pantry, pay, saved_game }
 import ./rules/players
 
 with test_tabs
@@ -225,6 +225,24 @@ test "the page fits a narrow screen, with the buttons just below the window" {
 
   tab.click("The lane")
   expect not tab.overflows_horizontally(css("html"))
+}
+
+test "in any game and at any width, no words on the sill or in the notebook are cut off" {
+  set_time_limit(120s)
+  seed = each(0..8)
+  tab = helpers.open_on_drawn_device(players.drawn_offer(seed), seed)
+  tab.press("p")
+
+  // The notebook's pages are narrowest when they first go side by side.
+  for pixels in helpers.drawn_widths(seed) + [1076] {
+    tab.resize(pixels, 800)
+    expect fits_in(tab, ".lesson li, .plan, .plan :is(small, strong, .badge)", ".lesson")
+    expect fits_in(tab, ".jar span", ".jar .add") and fits_in(tab, ".counter button", ".counter")
+    for leaf in ["Past trades", "The lane", "Her shortlist"] {
+      tab.click(leaf)
+      expect is_table_whole(tab)
+    }
+  }
 }
 
 // A test can't kill its browser. Of Stet's storage areas, only `:unsent` outlasts that.
