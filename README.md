@@ -163,8 +163,9 @@ and catches up, however long it was away.
   can a tab notice a stall that starts in the millisecond that it takes to save, or a very short one:
   under half a second, or longer where all its timers are late, as when it's hidden.
 
-**Adding or taking back food never moves a button.** That's only tested, on drawn visits at widths
-from 320 up.
+**Adding or taking back food never moves a button.** From 320 pixels wide up, the forecast, the
+buttons and the notebook's tables are also whole, with no scrolling sideways. Both are only tested,
+on a sample of visits and widths.
 
 All the rest is only tested: her nerve and prices, when the youngsters come, just how much food
 you're given, hearts and rosettes, that each lane has enough pieces, and that the forecast comes true.

@@ -1,5 +1,7 @@
+import json
 import test_tabs { BoundingBox, BrowserTab, css, open_tab, wait }
 import ../helpers { await_visit, body, heading, open_at_theft, open_phone, pantry, pay, serve }
+import ../rules/forecast
 import ../rules/game { Game }
 import ../rules/haggling
 import ../rules/players
@@ -182,4 +184,18 @@ test "on any visit and at any width, no button moves as the saucer fills and emp
       }
     }
   }
+}
+
+test "the two longest choices fit side by side at 320 wide" {
+  set_time_limit(120s)
+  var state = Game(:poppy, 5)
+  while state.stage is not :night(_) or not forecast.shelf_would_finish(state) {
+    state.play(players.next_turn(:miser, state))
+  }
+
+  tab = open_phone(320, 700)
+  tab.store(:unsent, "magpie", json.encode(state))
+  expect tab.texts(css(".buttons button"))
+    == ["Set it in the mosaic", "Give it back to Mrs. Okafor"]
+  expect helpers.fits_in(tab, ".buttons button", ".counter")
 }

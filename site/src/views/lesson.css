@@ -20,3 +20,10 @@ small { font-size: .8rem; color: var(--muted-foreground) }
   .plan p { display: contents }
   .plan small { grid-column: span 2 }
 }
+
+/* Three pairs of figures fit across only if they go under their swatches. */
+@media (max-width: 24rem) {
+  li { display: grid; grid-template-columns: auto 1fr; row-gap: 0; --thumbnail: 1.1rem }
+  li p { display: contents }
+  .figures { grid-column: span 2 }
+}

@@ -18,3 +18,18 @@ li { display: grid; grid-template-columns: auto 3.3rem 1fr 2rem; align-items: ce
 .bar rect { fill: #b3a990; transition: width .6s }
 .bar .prized { fill: #2b8c92 }
 .bar path { stroke: currentColor; vector-effect: non-scaling-stroke }
+
+/* A table takes the page's width, and its cells wrap, so that it never scrolls sideways. */
+.page :global(table) { width: 100%; min-width: 0 }
+.page :global(.ledger :is(th, td):nth-child(2)) { padding-inline-start: .5rem }
+.page :global(.ledger th:nth-child(3)) { width: 25% }
+
+@media (max-width: 26rem) {
+  .notebook { padding-inline: .6rem }
+  .page :global(table) { font-size: .85rem }
+  .page :global(:is(th, td):not(:last-child)) { padding-inline-end: .25rem }
+}
+
+@media (width < 22.5rem) {
+  .page :global(.name .thumbnail) { display: none }
+}

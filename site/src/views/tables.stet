@@ -80,10 +80,10 @@ fn entries() -> List<Entry> {
 
 pub view Ledger() {
   live columns = [
-    column("number", "No."),
+    column("number", "No.", width: 52),
     column("name", "Trinket", has_data: false),
-    column("haggle", "How"),
-    column("paid", "Paid", numeric: true),
+    column("haggle", "How", cell_class: "wrap"),
+    column("paid", "Paid", width: 62, numeric: true),
   ]
   live table = data_table.table(
     entries(),
@@ -95,6 +95,7 @@ pub view Ledger() {
 
   <data_table.Table
     table={@table}
+    class="ledger"
     label="Past trades"
     empty="You haven’t traded with her yet."
     cards={false}
@@ -123,19 +124,15 @@ fn listings() -> List<Listing> {
 pub view Inventory() {
   live columns = [
     column("name", "Trinket", has_data: false),
-    column("look", "Look"),
-    column("spot", "Spot"),
-    column("place", "Now"),
+    column("look", "Look", cell_class: "wrap"),
+    column("spot", "Spot", cell_class: "wrap"),
+    column("place", "Now", cell_class: "wrap"),
   ]
   live table = data_table.table(listings(), row => "{row.trinket}", @columns, is_paged: false)
 
   <data_table.Table table={@table} label="The lane" style.max-height="22rem">
     view cell(row, field) {
-      match field {
-        "name" => <Name id={row.trinket}/>
-        "place" => <span class="place">{row.place}</span>
-        else => "{@table.cell_text(row, field)}"
-      }
+      if field == "name" { <Name id={row.trinket}/> } else { {@table.cell_text(row, field)} }
     }
   </data_table.Table>
 }
