@@ -6,6 +6,7 @@ import { setTimeout as sleep } from "node:timers/promises";
 import { inNewBrowser, quit, until } from "./support/chromium.mjs";
 
 const firstTrade = ["Add peanut", "Offer 1", "Set it in the mosaic"];
+const firstErrand = [...firstTrade, "Watch where she goes"];
 const legs = { out: "Off she goes", back: "Here she comes" };
 
 const shown = (tab) => tab.text(".date, .story h2, .plaque h2, .progress");
@@ -40,10 +41,10 @@ async function wakeAndExpect(stalled, others, expected) {
 
 // Each of these leaves a tab about to save, and gives the input that will pile up while it's stalled.
 const aboutToSave = {
-  "her pick-up": { buttons: [...firstTrade, "Watch where she goes"], heading: legs.out },
-  "her landing": { buttons: [...firstTrade, "Watch where she goes"], heading: legs.back },
+  "her pick-up": { flight: firstErrand, heading: legs.out },
+  "her landing": { flight: firstErrand, heading: legs.back },
   "three keys": { buttons: ["Add peanut"], keys: "nnn" },
-  "a click beside the window": { buttons: [], click: "Wave her off" },
+  "a click beside the window": { click: "Wave her off" },
   "a click on the shelf": {
     buttons: ["Add peanut", "Offer 1"],
     heading: "It’s a deal",
@@ -52,10 +53,11 @@ const aboutToSave = {
   "a new mosaic": { buttons: ["New mosaic"], click: "Make the sailboat" },
 };
 
-async function stallBeforeSaving(tab, { buttons, heading = "A blue tile on your sill", keys = "", click }) {
+async function stallBeforeSaving(tab, situation) {
+  const { buttons = [], flight = [], heading = "A blue tile on your sill", keys = "", click } = situation;
   await tab.click(...buttons);
   const point = click && (await tab.middleOf(click));
-  await tab.stall(heading);
+  await tab.stall(heading, ...flight);
   for (const key of keys) tab.queueKey(key);
   if (point) tab.queueClick(point);
 
@@ -70,8 +72,7 @@ describe("a tab that stalls", { concurrency: 6 }, () => {
     test(`on her way ${leg} catches up with day 3`, () =>
       inNewBrowser(async (openTab) => {
         const [first, second] = [await openTab(), await openTab()];
-        await first.click(...firstTrade, "Watch where she goes");
-        await first.stall(heading);
+        await first.stall(heading, ...firstErrand);
         await awaitDoorKey(second);
         for (let visit = 0; visit < 6; visit++) await playVisit(second);
 
@@ -83,8 +84,7 @@ describe("a tab that stalls", { concurrency: 6 }, () => {
     test(`on her way ${leg} catches up with a new mosaic`, () =>
       inNewBrowser(async (openTab) => {
         const [first, second] = [await openTab(), await openTab()];
-        await first.click(...firstTrade, "Watch where she goes");
-        await first.stall(heading);
+        await first.stall(heading, ...firstErrand);
         await awaitDoorKey(second);
         await second.click("New mosaic", "Make the dragonfly");
 

@@ -117,14 +117,19 @@ class Tab {
     );
   }
 
+  awaitButton(label) {
+    return until(label, () => this.evaluate(`Boolean(${findButton(label)})`));
+  }
+
   async click(...labels) {
     for (const label of labels) {
-      await until(label, () => this.evaluate(`Boolean(${findButton(label)})`));
+      await this.awaitButton(label);
       await this.evaluate(`${findButton(label)}.click()`);
     }
   }
 
-  middleOf(label) {
+  async middleOf(label) {
+    await this.awaitButton(label);
     return this.evaluate(`{
       const button = ${findButton(label)};
       button.scrollIntoView({ block: "center" });
@@ -147,7 +152,8 @@ class Tab {
   }
 
   // Blocks the tab from when it shows this heading until `wake`, so its timers and messages pile up.
-  async stall(heading) {
+  // Any buttons are clicked once the watch is set, so that a brief heading can't be missed.
+  async stall(heading, ...buttons) {
     await this.evaluate(`(function watch() {
       if (document.querySelector(".story h2").innerText !== "${heading}") return void setTimeout(watch, 10);
       setTimeout(() => {
@@ -156,6 +162,7 @@ class Tab {
         request.send();
       });
     })()`);
+    await this.click(...buttons);
     await until("the stall", () => stalls.has(this.id));
   }
 
