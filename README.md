@@ -4,10 +4,10 @@ A small game in a web page. A magpie brings trinkets to your sill, and you pay h
 cheese. Each price teaches her what colors, shapes and shines are worth, and so what to fetch next,
 whoever it belongs to. Finish a twelve-piece mosaic, with none of the neighbors missing anything.
 
-    stet run --watch    # serves it at http://127.0.0.1:8080
-    stet test --scripts # the script in test/ needs node and Chromium
+    stet run --watch       # serves it at http://127.0.0.1:8080
+    stet test --scripts    # the script in test/ needs node and Chromium
     stet prove
-    stet release        # writes the site to site/dist
+    stet release           # writes the site to site/dist
 
 It's written in Stet, and drawn in HTML and SVG. Stet's pages are experimental, and this one has
 been tried only in Chromium.
@@ -154,11 +154,11 @@ site/src/app.stet, and rest on Stet's experimental model of a page.
   crash. No test kills a browser.
 
 **A tab that's behind never undoes play from another.** It drops your choice, even of a new mosaic,
-and catches up, however long it was away.
-- Before any save, a tab either waits for the other tabs' news, or finds that it has had it in the
-  last half second. Just that step is proved. That it's enough is only tested, by stalling tabs in
-  Chromium.
-- So a choice that's made as a tab wakes takes a moment, and she flies more slowly in a hidden tab.
+and catches up, however long it was away. This is only tested, by stalling tabs in Chromium.
+- Before it saves, a tab either waits for the other tabs' news, or checks that it has just had it.
+  It's proved that no save skips both steps, but not that they're enough.
+- So a choice that's made as a tab wakes takes a moment, in which any more are ignored, and she flies
+  more slowly in a hidden tab.
 - A browser has no lock on its storage, so if both tabs move at once, one whole move may be lost. Nor
   can a tab notice a stall that starts in the millisecond that it takes to save, or a very short one:
   under half a second, or longer where all its timers are late, as when it's hidden.
