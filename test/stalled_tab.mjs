@@ -115,6 +115,17 @@ describe("a tab that stalls", { concurrency: 6 }, () => {
     }
   }
 
+  test("and then runs slowly still hears the news before it saves", () =>
+    inNewBrowser(async (openTab) => {
+      const first = await openTab();
+      await first.slowDown();
+      await stallBeforeSaving(first, aboutToSave["a new mosaic"]);
+      const second = await openTab();
+      await second.click("New mosaic", "Make the dragonfly");
+      await awaitText(second, ".plaque h2", "The dragonfly");
+      await wakeAndExpect(first, [second], await shown(second));
+    }));
+
   for (const [name, expected] of Object.entries({
     "her pick-up": "Day 1, midday | Mrs. Okafor’s gold door key | The poppy | 1 of 12 pieces",
     "a click beside the window": "Day 1, morning | No deal | The poppy | 0 of 12 pieces",

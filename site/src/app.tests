@@ -162,6 +162,19 @@ test "a tab that has been away saves nothing while another's moves are still com
   expect tab.texts(css(".date")) == ["Day 7, morning"]
 }
 
+test "a choice that was waiting in a tab is dropped, even if the news gets there just before it" {
+  tab = open_tab("/")
+  tab.click("New mosaic")
+  tab.hide()
+  wait(1s)
+  tab.show()
+  ahead = players.first_game_on_night(3)
+  tab.store(:unsent, "magpie", json.encode(ahead))
+  tab.click("Make the sailboat")
+  wait(5s)
+  expect saved_game(tab) == ahead
+}
+
 test "she still lands in a tab that's behind" {
   move = each(game.Move.pick_up, game.Move.land)
   (tab, _) = open_behind(game_before(next => next == move))

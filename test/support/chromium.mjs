@@ -151,6 +151,13 @@ class Tab {
     }
   }
 
+  // Has the frame after each click take as long as it would on an overloaded device.
+  slowDown() {
+    return this.evaluate(`addEventListener("click", () => requestAnimationFrame(() => {
+      for (const end = Date.now() + 350; Date.now() < end; );
+    }))`);
+  }
+
   // Blocks the tab from when it shows this heading until `wake`, so its timers and messages pile up.
   // Any buttons are clicked once the watch is set, so that a brief heading can't be missed.
   async stall(heading, ...buttons) {
