@@ -157,8 +157,8 @@ site/src/app.stet, and rest on Stet's experimental model of a page.
 and catches up, however long it was away. This is only tested, by stalling tabs in Chromium.
 - Before it saves, a tab either waits for the other tabs' news, or checks that it has just had it.
   It's proved that no save skips both steps, but not that they're enough.
-- So a choice that's made as a tab wakes takes a moment, in which any more are ignored, and she flies
-  more slowly in a hidden tab.
+- So a choice that's made as a tab wakes takes a moment, in which any more are ignored. Her flights
+  take longer in a hidden tab, or on a very slow device.
 - A browser has no lock on its storage, so if both tabs move at once, one whole move may be lost. Nor
   can a tab notice a stall that starts in the millisecond that it takes to save, or a very short one:
   under half a second, or longer where all its timers are late, as when it's hidden.

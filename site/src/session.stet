@@ -37,11 +37,10 @@ fn hear_other_tab() {
 
 // If this tab has missed another's moves, your choice was about something else, and is dropped.
 fn was_behind() -> Bool {
-  heard = news.changes_heard
-  if not news.is_recent() { await news.catch_up() }
+  if await news.has_missed_any() { return true }
   shown = @now
   @saved.read_again()
-  @now != shown or news.changes_heard != heard
+  @now != shown
 }
 
 pub action play(move: Move) {
@@ -82,8 +81,7 @@ task fly {
   restart on @now.stage
 
   move = [Move.pick_up, :land].first_where(hers => @now.allows(hers)) else return
-  await sleep(flight_time - news.short_pause)
-  await news.catch_up()
+  await news.catch_up(at_least: flight_time)
   save_move(move)
 }
 
