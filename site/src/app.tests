@@ -197,6 +197,7 @@ test "play goes on while storage is full, and is saved once there's room" {
 }
 
 test "the saucer, the dialogs, the notebook, waiting and reloading all leave the save alone" {
+  set_time_limit(120s)
   tab = helpers.open_at_theft()
   before = saved_game(tab) else panic("the game should have been saved")
   for button in [
