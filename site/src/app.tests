@@ -2,6 +2,10 @@ import json
 import test_tabs { BrowserTab, css, open_blank_tab, open_tab, wait }
 import ./helpers { body, fits_in, heading, is_table_whole, pantry, pay, saved_game }
 import ./rules/players
+import ./rules/sample_games {
+  after, choosy_game_at, drawn_offer, earlier_save, first_game, first_game_on_night, gold_marble,
+  next_visit, red_crystals_at_kiln,
+}
 
 with test_tabs
 
@@ -77,17 +81,14 @@ test "with two tabs open, she flies each errand once" {
   second.click("Watch where she goes")
   wait(10s)
 
-  var expected = Game(:poppy, 5)
-  for move in [game.Move.wave_off, :carry_on, :pick_up, :land] { expected.play(move) }
-  expect saved_game(first) == expected
+  expect saved_game(first) == after(first_game(), [game.Move.wave_off] + next_visit)
   for tab in [first, second] { expect heading(tab) == "A violet glass chip" }
 }
 
 test "a tab that's behind doesn't pay for a trinket that it never showed" {
   tab = open_tab("/")
   tab.click("Add cheese")
-  var ahead = Game(:poppy, 5)
-  for move in [game.Move.wave_off, :carry_on, :pick_up, :land] { ahead.play(move) }
+  ahead = after(first_game(), [game.Move.wave_off] + next_visit)
   tab.store(:unsent, "magpie", json.encode(ahead), is_heard: false)
   expect heading(tab) == "A blue tile on your sill"
 
@@ -138,7 +139,7 @@ test "in a tab that's behind, every control just brings it up to date" {
 }
 
 test "a tab that's behind doesn't replace the newer game with a new mosaic" {
-  (tab, ahead) = open_behind(Game(:poppy, 5))
+  (tab, ahead) = open_behind(first_game())
   for button in ["New mosaic", "Make the sailboat"] { tab.click(button) }
   expect tab.stored(:unsent, "magpie") == ahead and tab.has_text(css(".date"), "Day 2,")
 }
@@ -149,7 +150,7 @@ test "a tab that has been away saves nothing while another's moves are still com
   wait(1s)
   tab.show()
   for night in 1..=6 {
-    ahead = players.first_game_on_night(night)
+    ahead = first_game_on_night(night)
     tab.store(:unsent, "magpie", json.encode(ahead))
     tab.press("n")
     wait(100ms)
@@ -168,7 +169,7 @@ test "a choice that was waiting in a tab is dropped, even if the news gets there
   tab.hide()
   wait(1s)
   tab.show()
-  ahead = players.first_game_on_night(3)
+  ahead = first_game_on_night(3)
   tab.store(:unsent, "magpie", json.encode(ahead))
   tab.click("Make the sailboat")
   wait(5s)
@@ -244,7 +245,7 @@ test "the page fits a narrow screen, with the buttons just below the window" {
 test "in any game and at any width, no words on the sill or in the notebook are cut off" {
   set_time_limit(120s)
   seed = each(0..8)
-  tab = helpers.open_on_drawn_device(players.drawn_offer(seed), seed)
+  tab = helpers.open_on_drawn_device(drawn_offer(seed), seed)
   tab.press("p")
 
   // The notebook's pages are narrowest when they first go side by side.
@@ -266,8 +267,6 @@ test "moves and new games are saved where a crash can't undo them" {
   for button in steps { tab.click(button) }
   expect tab.stored_keys(:unsent) == ["magpie"] and tab.stored_keys(:local).is_empty()
 }
-
-const earlier_save: Str = embed "samples/day_5.json"
 
 test "a game that an earlier version saved is carried on, and doesn't come back once replaced" {
   tab = open_blank_tab()
@@ -330,10 +329,10 @@ test "playing on keeps the text that couldn't be read, and ends the warning" {
 }
 
 test "a save with a piece in a chime, or with two favors in a night, starts a new game" {
-  var state = game.with_all_junk(players.first_game_on_night(4))
-  state.play(:ask_favor(25))
+  var state = game.with_all_junk(first_game_on_night(4))
+  state.play(:ask_favor(gold_marble))
   players.play_until_night(edit state, 5)
-  state.play(:ask_favor(30))
+  state.play(:ask_favor(red_crystals_at_kiln[0]))
   (genuine, damaged) = each((`{"mosaic":0}`, `{"chime":"luis"}`), (`"night":5`, `"night":4`))
   tab = helpers.open_game(state)
   expect heading(tab) == "Night falls on Rowan Lane"
@@ -344,7 +343,7 @@ test "a save with a piece in a chime, or with two favors in a night, starts a ne
 }
 
 test "a save with junk in a chime that was neither paid with nor turned down starts a new game" {
-  var state = players.choosy_game_at(6, 2)
+  var state = choosy_game_at(6, 2)
   state.play(:wave_off)
   tab = helpers.open_game(state)
   expect heading(tab) == "She takes the hint"

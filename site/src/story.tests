@@ -2,10 +2,12 @@
 import json
 import test_tabs { BrowserTab, css, open_tab }
 import ./helpers { await_visit, body, heading, in_chimes, open_game, pantry, pay, saved_game }
-import ./rules/favors { gold_cap, gold_marble }
-import ./rules/giving_up { blue_tile, brought_back, door_key }
 import ./rules/mosaic { Pattern }
-import ./rules/players { choosy_game_at }
+import ./rules/players
+import ./rules/sample_games {
+  blue_tile, brought_back, choosy_game_at, door_key, first_game, first_game_on_night, gold_cap,
+  gold_marble, save_from_before_giving_up, spare_brought_back,
+}
 
 with test_tabs
 
@@ -80,7 +82,7 @@ test "a peanut still buys the crayon" {
 
 test "a game that was saved with the crayon back for the third time carries on" {
   tab = open_tab("/")
-  tab.store(:unsent, "magpie", giving_up.save_from_before_giving_up)
+  tab.store(:unsent, "magpie", save_from_before_giving_up)
   tab.reload()
   expect tab.texts(css(".date")) == ["Day 7, morning"] and in_chimes(tab) == [0, 0, 0]
   expect body(tab).ends_with(crayon_warning)
@@ -95,20 +97,20 @@ test "the sill says why she won't give up on a piece, or on a neighbor's thing" 
     (door_key, "she never gives up on a neighbor’s thing."),
   )
 
-  tab = open_game(brought_back(Game(:poppy, 5), id))
+  tab = open_game(brought_back(first_game(), id))
   expect body(tab).contains(reason) and not body(tab).contains("chime")
   tab.click("Wave her off")
   expect heading(tab) == "No deal" and in_nest(tab) == 1 and in_chimes(tab) == [0, 0, 0]
 }
 
 test "the sill says that she never gives up on a piece that you still need" {
-  tab = open_game(waving_off_until(Game(:poppy, 5), 15))
+  tab = open_game(waving_off_until(first_game(), 15))
   expect heading(tab) == "A blue tile" and body(tab).starts_with("It would fit your mosaic!")
   expect body(tab).contains("she never gives up on what an empty slot takes.")
 }
 
 test "the sill names a chime for a spare piece as soon as you fill its slot" {
-  tab = open_game(giving_up.spare_brought_back())
+  tab = open_game(spare_brought_back())
   expect body(tab).contains("she won’t give up on this one until you’ve set yours")
   tab.click("Gold marble: Set it in the mosaic")
   expect body(tab).contains("it will hang in Luis’s wind chime")
@@ -116,7 +118,7 @@ test "the sill names a chime for a spare piece as soon as you fill its slot" {
 
 // The gold marble has been on your shelf since night 3, and from day 9 you've waved off everything.
 fn cap_back_on_day_13() -> Game {
-  var state = players.first_game_on_night(3)
+  var state = first_game_on_night(3)
   state.play(:ask_favor(gold_marble))
   players.play_until_night(edit state, 8, kept: gold_marble)
   waving_off_until(state, 13)

@@ -1,15 +1,12 @@
 import json
 import ./game { with_all_junk }
 import ./mosaic { Pattern }
-import ./players { Player, first_game_on_night, play_until_night }
-
-// These are positions in the first game's list of trinkets.
-pub const sugar_spoon = 13
-pub const red_chip_at_cafe = 17
-pub const red_chip_at_shed = 21
-pub const gold_cap = 24
-pub const gold_marble = 25
-pub const red_crystals_at_kiln = [30, 35]
+import ./players { Player, play_until_night }
+import ./sample_games {
+  blue_tile, first_game, first_game_on_night, gold_cap, gold_marble, green_earring,
+  night_6_with_spoon_kept, red_chip_at_cafe, red_chip_at_shed, red_crystals_at_kiln,
+  save_from_before_favors, sugar_spoon,
+}
 
 fn titles(state: Game, ids: [Size]) -> List<Text> {
   ids.map(id => state.goods.trinkets[id].title())
@@ -28,13 +25,10 @@ fn is_all_refused(state: Game) -> Bool {
 fn prices(state: Game) -> List<Int> { Neighbor.all.map(neighbor => price(state, neighbor)) }
 
 test "each theft adds to its own neighbor's price, even once the thing has been given back" {
-  expect prices(Game(:poppy, 5)) == [3, 3, 3]
+  expect prices(first_game()) == [3, 3, 3]
   expect prices(first_game_on_night(2)) == [4, 3, 3]
   expect prices(first_game_on_night(4)) == [6, 3, 3]
 }
-
-// The last version without favors wrote this.
-pub const save_from_before_favors: Str = embed "../samples/night_4.json"
 
 test "a game that was saved before there were favors has its thefts counted" {
   state = json.decode<Game>(save_from_before_favors)
@@ -59,12 +53,6 @@ test "on night 4 Luis fetches the gold marble for the first three of your four p
   expect state.goods.trades.size == 12 and state.thefts == 3
   expect titles(state, [state.next_errand()?.trinket else 0]) == ["gold pocket watch"]
   expect json.try_decode<Game>(json.encode(state)) == state
-}
-
-pub fn night_6_with_spoon_kept() -> Game {
-  var state = first_game_on_night(5)
-  play_until_night(edit state, 6, kept: sugar_spoon)
-  state
 }
 
 test "Luis won't help until he has his spoon back" {
@@ -125,7 +113,7 @@ test "a second favor is refused that night, even after a reload, and allowed the
 }
 
 test "however much junk you have, there are no favors by day or while the youngsters beg" {
-  var state = Game(:poppy, 5)
+  var state = first_game()
   while state.stage is not :begging(_) {
     expect is_all_refused(with_all_junk(state)) == (state.stage is not :night(_))
     state.play(players.next_move(:spendthrift, state))
@@ -138,15 +126,15 @@ test "however much junk you have, there are no favors by day or while the youngs
 }
 
 test "nobody fetches from her nest, or what a neighbor owns, or what isn't there at all" {
-  var state = Game(:poppy, 5)
+  var state = first_game()
   state.play(:wave_off)
   play_until_night(edit state, 1)
   state = with_all_junk(state)
-  expect state.goods.places[0] == :nest(1) and refusal(state, :okafor) is none
+  expect state.goods.places[blue_tile] == :nest(1) and refusal(state, :okafor) is none
 
   // The earring is green and pointed, like two of the poppy's slots.
-  expect titles(state, [7]) == ["green earring"]
-  for piece in [0, 7, 36] { expect is_refused(state, piece) }
+  expect titles(state, [green_earring]) == ["green earring"]
+  for piece in [blue_tile, green_earring, 36] { expect is_refused(state, piece) }
 }
 
 test "a neighbor helps with one heart left, but not with none" {

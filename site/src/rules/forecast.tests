@@ -1,5 +1,6 @@
 import ./mosaic { Pattern }
 import ./players { Player }
+import ./sample_games { first_game }
 
 test "if she accepts an offer, she learns and does what was forecast" (
   player: Player,
@@ -61,7 +62,7 @@ test "what's on the sill is called a piece just when it can be set" (pattern: Pa
 }
 
 test "there's a possible saucer for just the values that you could put out" {
-  var state = Game(:poppy, 5)
+  var state = first_game()
   state.play(:offer(Food { peanuts: each(1..=6), cheese: each(0, 1) }))
   expect possible_saucers(state).is_empty()
   for move in [game.Move.carry_on, :pick_up, :land] { state.play(move) }

@@ -1,42 +1,37 @@
-fn after(moves: [Move]) -> Game {
-  var game = Game(:poppy, 1)
-  for move in moves { game.play(move) }
-  game
-}
+import ./sample_games { after, after_a_generous_day, next_visit, one_peanut }
 
-const one_peanut = Move.offer(Food { peanuts: 1 })
-const next_visit: List<Move> = [:carry_on, :pick_up, :land]
+fn from_start(moves: [Move]) -> Game { after(Game(:poppy, 1), moves) }
 
 test "a trade moves both the tile and the food" {
-  game = after([:offer(Food { peanuts: 2, cheese: 1 })])
+  game = from_start([:offer(Food { peanuts: 2, cheese: 1 })])
   expect game.goods.at(:shelf) == [0]
   expect game.goods.pantry == Food { peanuts: 4 }
   expect game.goods.trades.map(trade => trade.reward) == [5]
 }
 
 test "an empty saucer, food that you lack and a second payment all change nothing" {
-  expect after([:offer(Food {})]) == after([])
-  expect after([:offer(Food { cheese: 2 })]) == after([])
-  expect after([one_peanut, one_peanut]) == after([one_peanut])
+  expect from_start([:offer(Food {})]) == from_start([])
+  expect from_start([:offer(Food { cheese: 2 })]) == from_start([])
+  expect from_start([one_peanut, one_peanut]) == from_start([one_peanut])
 }
 
 test "a trinket stays at home until she picks it up" {
   // With nothing learned, she goes for the next thing on the wall.
-  expect after([:wave_off, :carry_on]).goods.places[1] == :home
-  expect after([:wave_off, :carry_on, :pick_up]).goods.places[1] == :magpie
+  expect from_start([:wave_off, :carry_on]).goods.places[1] == :home
+  expect from_start([:wave_off, :carry_on, :pick_up]).goods.places[1] == :magpie
 }
 
 test "what you wave off goes to her nest, and is out of reach until the next day" {
-  game = after([:wave_off])
+  game = from_start([:wave_off])
   expect game.goods.places[0] == :nest(1) and game.goods.pantry == first_pantry
   expect not game.sightings().any(seen => seen.trinket == 0)
 
-  evening = after([Move.wave_off] + next_visit + [one_peanut] + next_visit)
+  evening = from_start([Move.wave_off] + next_visit + [one_peanut] + next_visit)
   expect evening.sightings().first_where(seen => seen.trinket == 0)?.effort == 60
 }
 
 test "the farther a site is from the sill, the more effort it takes" {
-  game = after([])
+  game = from_start([])
   for seen in game.sightings() {
     expect seen.effort == match game.goods.trinkets[seen.trinket].site {
       :wall => 10
@@ -50,22 +45,22 @@ test "the farther a site is from the sill, the more effort it takes" {
 
 test "night falls after three errands" {
   day = [one_peanut] + next_visit + [one_peanut] + next_visit + [one_peanut, :carry_on]
-  expect after(day).stage == :night(false)
-  morning = after(day + [Move.sleep])
+  expect from_start(day).stage == :night(false)
+  morning = from_start(day + [Move.sleep])
   expect morning.day == 2 and morning.stage is :flying_out(_)
 }
 
 test "a piece goes into the mosaic only once it's yours" {
-  expect after([:set_piece(0)]).goods.places[0] == :magpie
-  expect after([one_peanut, :set_piece(0), :set_piece(0)]).goods.places[0] == :mosaic(0)
+  expect from_start([:set_piece(0)]).goods.places[0] == :magpie
+  expect from_start([one_peanut, :set_piece(0), :set_piece(0)]).goods.places[0] == :mosaic(0)
 }
 
 // Nine peanuts' worth for the blue tile sends her after whatever is most like it. That's soon
 // something of a neighbor's.
 fn first_stolen() -> (Game, Size) {
-  var game = after([:offer(first_pantry)])
+  var game = from_start([:offer(first_pantry)])
   loop {
-    for move in [Move.carry_on, :sleep, :pick_up, :land] { game.play(move) }
+    game = after(game, next_visit)
     id = game.stage.held() else panic("she should be on the sill")
     if game.thefts == 1 { return (game, id) }
     game.play(:wave_off)
@@ -100,20 +95,6 @@ test "giving something back fills its gap, and earns cheese only the first time"
   expect effort == game.goods.trinkets[id].site.effort + 100
 }
 
-fn after_a_generous_day() -> Game {
-  three_peanuts = Move.offer(Food { peanuts: 3 })
-  last_trade = [Move.offer(Food { cheese: 1 }), :carry_on]
-  after([three_peanuts] + next_visit + [three_peanuts] + next_visit + last_trade)
-}
-
-pub fn at_dusk(youngsters: Beggars, peanuts: Size) -> Game {
-  var game = after_a_generous_day()
-  game.goods.stock(Food { peanuts })
-  game.softness = 3 * youngsters
-  game.stage = :begging(youngsters)
-  game
-}
-
 test "three generous trades bring a youngster at dusk, and feeding it takes a peanut" {
   var game = after_a_generous_day()
   expect game.stage == :begging(1) and not game.allows(:feed)
@@ -133,7 +114,7 @@ test "shooing the youngsters stops the begging, and costs the morning's errand" 
 }
 
 test "a last offer that's too low loses the trinket, but no food" {
-  var game = after([])
+  var game = from_start([])
   game.goods.stock(Food { peanuts: 30 })
   for _ in 0..2 {
     for move in [Move.offer(Food { peanuts: 9 })] + next_visit { game.play(move) }
@@ -142,17 +123,4 @@ test "a last offer that's too low loses the trinket, but no food" {
   (id, pantry) = (game.stage.held() else panic("she should be on the sill"), game.goods.pantry)
   for move in [one_peanut, one_peanut] { game.play(move) }
   expect game.goods.places[id] == :nest(1) and game.goods.pantry == pantry
-}
-
-// As if you had bought all the junk that's in its spot, for a peanut each.
-pub fn with_all_junk(take game: Game) -> Game {
-  for id in game.goods.at(:home) {
-    if game.goods.trinkets[id].kind.owner is none and game.free_slot(id) is none {
-      game.goods.stock(Food { peanuts: 1 })
-      game.goods.move(id, :magpie)
-      game.goods.exchange(id, Food { peanuts: 1 }, :first_offer)
-    }
-  }
-
-  game
 }

@@ -1,26 +1,15 @@
 // What becomes of things that you wave off more than once.
 import json
-import ./favors { gold_cap, gold_marble }
+import ./favors
 import ./food { Food }
 import ./game { Game, Move }
 import ./lane { Neighbor }
 import ./mosaic { Pattern }
-import ./players { choosy_game_at, choosy_move, first_game_on_night }
-
-// These are positions in the first game's list of trinkets.
-pub const blue_tile = 0
-pub const door_key = 6
-const violet_marble = 9
-const green_crystal = 10
-const pocket_watch = 19
-const white_crayon = 22
-
-const one_peanut = Move.offer(Food { peanuts: 1 })
-const next_visit: List<Move> = [:carry_on, :sleep, :pick_up, :land]
-
-fn after(take state: Game, moves: [Move]) -> Game {
-  for move in moves { state.play(move) }
-  state
+import ./players { choosy_move }
+import ./sample_games {
+  after, blue_tile, brought_back, choosy_game_at, door_key, first_game, gold_cap, gold_marble,
+  green_crystal, next_visit, one_peanut, pocket_watch, red_crystals_at_kiln,
+  save_from_before_giving_up, spare_brought_back, violet_marble, white_crayon,
 }
 
 fn in_nest(state: Game) -> Int { state.goods.places.count(place => place is :nest(_)) }
@@ -71,7 +60,7 @@ test "Mr. Bell takes the crayon even while he's missing his watch, or has no hea
 }
 
 test "waving off all the junk wins the first game in 14 days" {
-  var state = Game(:poppy, 5)
+  var state = first_game()
   while not state.is_won() and state.day < 60 { state.play(choosy_move(state)) }
   expect (state.day, state.goods.trades.size, state.thefts, in_nest(state)) == (14, 21, 9, 9)
 
@@ -89,9 +78,6 @@ test "waving off all the junk wins the first game in 14 days" {
   ]
 }
 
-// The last version in which she never gave up wrote this. The crayon is back for the third time.
-pub const save_from_before_giving_up: Str = embed "../samples/day_7.json"
-
 test "in a game that was saved before she could give up, her nest has been turned down once" {
   var state = json.decode<Game>(save_from_before_giving_up)
   expect state.stage.held() == white_crayon and in_chimes(state).is_empty()
@@ -103,34 +89,17 @@ test "in a game that was saved before she could give up, her nest has been turne
 
 test "on a day when she has given up on something, you can still have a favor at its full price" {
   var state = game.with_all_junk(after(choosy_game_at(6, 3), [:wave_off, :carry_on]))
-  state.play(:ask_favor(favors.red_crystals_at_kiln[0]))
+  state.play(:ask_favor(red_crystals_at_kiln[0]))
   expect state.goods.favors.size == 1 and state.goods.at(:chime(:bell)).size == 1 + 5
-}
-
-// Waves off this trinket, and buys all the others, until she lands with it from her nest.
-pub fn brought_back(take state: Game, id: Size) -> Game {
-  while state.day < 60 {
-    is_on_sill = state.stage == :bargaining(id, none)
-    if is_on_sill and state.unsold.has(id) { return state }
-    state.play(if is_on_sill { :wave_off } else { players.next_turn(:miser, state) })
-  }
-
-  panic("she should bring it back")
 }
 
 test "a piece that you need, or a neighbor's thing, goes back to her nest each time" {
   id = each(blue_tile, door_key)
-  var state = Game(:poppy, 5)
+  var state = first_game()
   for _ in 0..3 {
     state = after(brought_back(state, id), [:wave_off])
     expect state.goods.places[id] == :nest(state.day)
   }
-}
-
-// Luis has fetched the gold marble, which is still on your shelf. She has the gold bottle cap,
-// which would go in the same slot.
-pub fn spare_brought_back() -> Game {
-  brought_back(after(first_game_on_night(4), [:ask_favor(gold_marble)]), gold_cap)
 }
 
 test "she gives up on a spare piece only once its slot has been filled" {

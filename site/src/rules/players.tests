@@ -1,6 +1,5 @@
 // Automatic players. They show that a game can be won, and that how you pay makes a difference.
 import json
-import random
 import ./food { Food, cheese_value, saucer_limit }
 import ./forecast
 import ./game { Game, Move }
@@ -27,27 +26,6 @@ pub fn play_until_night(edit state: Game, night: Int, kept: Size? = none) {
   }
 }
 
-// The game that everyone starts with, played in that way.
-pub fn first_game_on_night(night: Int) -> Game {
-  var state = Game(:poppy, 5)
-  play_until_night(edit state, night)
-  state
-}
-
-// A game in which she's waiting for an offer. For an odd seed it's your last one.
-pub fn drawn_offer(seed: Int) -> Game {
-  var rng = random.new(seed)
-  loop {
-    var state = Game(Pattern.all[rng.below(3)], rng.below(1000))
-    player = Player.all[rng.below(3)]
-    for _ in 0..rng.below(200) { state.play(next_move(player, state)) }
-    if seed % 2 == 1 { state.play(offer(state, 1)) }
-    if state.stage is :bargaining(_, refused) and (refused is none) == (seed % 2 == 0) {
-      return state
-    }
-  }
-}
-
 // A miser who waves off junk, and sets or gives back everything else at once.
 pub fn choosy_move(state: Game) -> Move {
   for id in state.goods.at(:shelf) {
@@ -58,17 +36,6 @@ pub fn choosy_move(state: Game) -> Move {
 
   if state.stage is :bargaining(id, _) and forecast.verdict(state, id) == :junk { return :wave_off }
   next_turn(:miser, state)
-}
-
-// The game that everyone starts with, played in that way until she lands from this errand.
-pub fn choosy_game_at(day: Int, errand: Int) -> Game {
-  var state = Game(:poppy, 5)
-  while (state.day, state.errands_today) != (day, errand) or state.stage is not :bargaining(_, _) {
-    if state.is_won() { panic("the game should have such a visit") }
-    state.play(choosy_move(state))
-  }
-
-  state
 }
 
 pub fn next_move(player: Player, state: Game) -> Move {
@@ -121,7 +88,7 @@ fn wants_more_of_its_color(state: Game, id: Size) -> Bool {
 }
 
 // Offers as nearly this much as the pantry allows, using up the cheese first.
-fn offer(state: Game, bid: Int) -> Move {
+pub fn offer(state: Game, bid: Int) -> Move {
   pantry = state.goods.pantry
   cheese = min(
     pantry.cheese,

@@ -1,9 +1,12 @@
 import json
 import test_tabs { BrowserTab, css, open_blank_tab, open_tab, role, wait }
 import ../helpers { body, heading, in_chimes, open_game, pantry, saved_game }
-import ../rules/favors { gold_marble, red_chip_at_cafe, save_from_before_favors }
 import ../rules/game { with_all_junk }
-import ../rules/players { first_game_on_night }
+import ../rules/players
+import ../rules/sample_games {
+  first_game_on_night, gold_marble, night_6_with_spoon_kept, red_chip_at_cafe, red_crystals_at_kiln,
+  save_from_before_favors, sugar_spoon,
+}
 
 with test_tabs
 
@@ -49,7 +52,7 @@ test "in a game from before there were favors, Luis swaps the gold marble for th
 }
 
 test "Luis says why he won't help, and offers five things once he has his spoon back" {
-  tab = open_game(favors.night_6_with_spoon_kept())
+  tab = open_game(night_6_with_spoon_kept())
   expect tab.texts(css(".neighbor-luis .excuse")) == ["Luis won’t help while missing something."]
 
   tab.click("Give it back to Luis")
@@ -63,8 +66,8 @@ test "Luis says why he won't help, and offers five things once he has his spoon 
 }
 
 test "a neighbor with no hearts, or with nothing to fetch, says so" {
-  var state = favors.night_6_with_spoon_kept()
-  players.play_until_night(edit state, 9, kept: favors.sugar_spoon)
+  var state = night_6_with_spoon_kept()
+  players.play_until_night(edit state, 9, kept: sugar_spoon)
   expect open_game(state).texts(css(".excuse"))[..2] == [
     "Mrs. Okafor can’t fetch anything that you still need.",
     "Luis has no hearts left, and won’t help.",
@@ -83,7 +86,7 @@ test "when Luis fetches what she was going for, the forecast moves on, and comes
 
 test "a favor can bring the last piece" {
   tab = open_game(first_game_on_night(10))
-  ask(tab, favors.red_crystals_at_kiln[1])
+  ask(tab, red_crystals_at_kiln[1])
   tab.click("Red crystal: Set it in the mosaic")
   expect body(tab).starts_with("It took 10 days and 30 trades. She stole 9 times")
   expect shelf(tab) == 4 and tab.count(css(".pieces, .excuse")) == 0
@@ -118,7 +121,7 @@ test "two tabs can't each have a favor in one night" {
   is_heard = each(true, false)
   var state = with_all_junk(first_game_on_night(4))
   tab = open_game(state)
-  tab.click(css("#favor-{favors.red_crystals_at_kiln[0]}"))
+  tab.click(css("#favor-{red_crystals_at_kiln[0]}"))
   state.play(:ask_favor(gold_marble))
   tab.store(:unsent, "magpie", json.encode(state), is_heard: is_heard)
   if not is_heard { tab.click("Make the swap") }
@@ -154,7 +157,7 @@ test "when a favor has brought the last piece, the main button or N sets it, and
   state = saved_game(tab) else panic("the game should have been saved")
   players.play_until_night(edit state, 10)
   tab.store(:unsent, "magpie", json.encode(state))
-  ask(tab, favors.red_crystals_at_kiln[1])
+  ask(tab, red_crystals_at_kiln[1])
   expect tab.texts(css("#main-choice")) == ["Set it in the mosaic"]
   if each(false, true) { tab.press("n") } else { tab.click("Set it in the mosaic") }
   expect body(tab).starts_with("It took 10 days and 30 trades. She stole 9 times")

@@ -5,6 +5,7 @@ import ../rules/forecast
 import ../rules/game { Game }
 import ../rules/haggling
 import ../rules/players
+import ../rules/sample_games { after_a_generous_day, drawn_offer, first_game }
 
 with test_tabs
 
@@ -92,13 +93,13 @@ test "a youngster can't be fed from a bare pantry" {
 }
 
 test "youngsters that you can't feed want a peanut each" {
-  tab = helpers.open_game(game.at_dusk(2, 1))
+  tab = helpers.open_game(game.with_beggars(after_a_generous_day(), 2, 1))
   expect body(tab).contains("Her young want 2 peanuts or a piece of cheese")
 }
 
 test "more youngsters are promised only until all three have come" {
   count = each(2, 3)
-  tab = helpers.open_game(game.at_dusk(count, 3))
+  tab = helpers.open_game(game.with_beggars(after_a_generous_day(), count, 3))
   expect body(tab).contains("more will come") == (count < 3)
   expect tab.has_text(css(".habits"), "brings more") == (count < 3)
 }
@@ -170,7 +171,7 @@ test "on any visit and at any width, no button moves as the saucer fills and emp
 
   // Stet would draw hundreds of cases, and each takes seconds in Chromium.
   seed = each(0..12)
-  tab = helpers.open_on_drawn_device(players.drawn_offer(seed), seed)
+  tab = helpers.open_on_drawn_device(drawn_offer(seed), seed)
   for pixels in helpers.drawn_widths(seed) {
     tab.resize(pixels, 800)
     start = buttons(tab)
@@ -188,7 +189,7 @@ test "on any visit and at any width, no button moves as the saucer fills and emp
 
 test "the two longest choices fit side by side at 320 wide" {
   set_time_limit(120s)
-  var state = Game(:poppy, 5)
+  var state = first_game()
   while state.stage is not :night(_) or not forecast.shelf_would_finish(state) {
     state.play(players.next_turn(:miser, state))
   }

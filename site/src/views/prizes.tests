@@ -3,6 +3,7 @@ import test_tabs { BrowserTab, css, open_tab, wait }
 import ../helpers { body, heading, open_at_theft, pantry, saved_game, serve }
 import ../rules/game { Move }
 import ../rules/players
+import ../rules/sample_games { first_game }
 
 with test_tabs
 
@@ -29,7 +30,7 @@ fn make_move(tab: BrowserTab, move: Move) {
 test "through a whole game, each move is saved, and each trinket is drawn once or leaves a gap" {
   set_time_limit(120s)
   tab = open_tab("/")
-  var state = Game(:poppy, 5)
+  var state = first_game()
   while not state.is_won() {
     move = players.next_move(:teacher, state)
     make_move(tab, move)
