@@ -1,6 +1,8 @@
 import json
 import test_tabs { BrowserTab, css, open_blank_tab, open_tab, wait }
-import ./helpers { body, fits_in, heading, is_table_whole, pantry, pay, saved_game }
+import ./helpers {
+  body, fits_in, heading, is_table_whole, pantry, pay, reload_with, saved_game, store_game,
+}
 import ./rules/players
 import ./rules/sample_games {
   after, choosy_game_at, drawn_offer, earlier_save, first_game, first_game_on_night, gold_marble,
@@ -89,7 +91,7 @@ test "a tab that's behind doesn't pay for a trinket that it never showed" {
   tab = open_tab("/")
   tab.click("Add cheese")
   ahead = after(first_game(), [game.Move.wave_off] + next_visit)
-  tab.store(:unsent, "magpie", json.encode(ahead), is_heard: false)
+  store_game(tab, ahead, is_heard: false)
   expect heading(tab) == "A blue tile on your sill"
 
   tab.click("Offer 3")
@@ -98,20 +100,17 @@ test "a tab that's behind doesn't pay for a trinket that it never showed" {
 
 // A spendthrift's game, just before its first move of this sort.
 fn game_before(is_wanted: fn(game.Move) -> Bool) -> Game {
-  var state = Game(:poppy, 1)
-  while not state.is_won() {
-    move = players.next_move(:spendthrift, state)
-    if is_wanted(move) { return state }
-    state.play(move)
-  }
-
-  panic("the game should have such a move")
+  players.play_until(
+    Game(:poppy, 1),
+    players.spendthrift_move,
+    state => is_wanted(players.spendthrift_move(state)),
+  )
 }
 
 // The tab shows `shown`, and hasn't heard that the same point of the next day has been saved.
 fn open_behind(shown: Game) -> (BrowserTab, Text) {
   tab = open_tab("/")
-  tab.store(:unsent, "magpie", json.encode(shown))
+  store_game(tab, shown)
   ahead = json.encode(shown).replace("\"day\":{shown.day}", "\"day\":{shown.day + 1}")
   tab.store(:unsent, "magpie", ahead, is_heard: false)
   (tab, ahead)
@@ -151,7 +150,7 @@ test "a tab that has been away saves nothing while another's moves are still com
   tab.show()
   for night in 1..=6 {
     ahead = first_game_on_night(night)
-    tab.store(:unsent, "magpie", json.encode(ahead))
+    store_game(tab, ahead)
     tab.press("n")
     wait(100ms)
     expect saved_game(tab) == ahead
@@ -170,7 +169,7 @@ test "a choice that was waiting in a tab is dropped, even if the news gets there
   wait(1s)
   tab.show()
   ahead = first_game_on_night(3)
-  tab.store(:unsent, "magpie", json.encode(ahead))
+  store_game(tab, ahead)
   tab.click("Make the sailboat")
   wait(5s)
   expect saved_game(tab) == ahead
@@ -292,8 +291,7 @@ test "a damaged save starts a new game, and you're told" {
   saved = tab.stored(:unsent, "magpie") else panic("the game should have been saved")
 
   // The second of these puts things on the shelf that were never paid for.
-  tab.store(:unsent, "magpie", each("nonsense", saved.replace(`"home"`, `"shelf"`)))
-  tab.reload()
+  reload_with(tab, each("nonsense", saved.replace(`"home"`, `"shelf"`)))
   expect heading(tab) == "A blue tile on your sill" and tab.is_visible(save_warning)
 }
 
@@ -337,8 +335,7 @@ test "a save with a piece in a chime, or with two favors in a night, starts a ne
   tab = helpers.open_game(state)
   expect heading(tab) == "Night falls on Rowan Lane"
 
-  tab.store(:unsent, "magpie", json.encode(state).replace(genuine, damaged))
-  tab.reload()
+  reload_with(tab, json.encode(state).replace(genuine, damaged))
   expect heading(tab) == "A blue tile on your sill" and tab.is_visible(save_warning)
 }
 
@@ -349,8 +346,7 @@ test "a save with junk in a chime that was neither paid with nor turned down sta
   expect heading(tab) == "She takes the hint"
 
   // The crayon is 22, and is taken off the list of what's unsold.
-  tab.store(:unsent, "magpie", json.encode(state).replace("9,22,27", "9,27"))
-  tab.reload()
+  reload_with(tab, json.encode(state).replace("9,22,27", "9,27"))
   expect heading(tab) == "A blue tile on your sill" and tab.is_visible(save_warning)
 }
 
@@ -362,8 +358,7 @@ test "a save whose trades don't match its trinkets starts a new game" {
   saved = tab.stored(:unsent, "magpie") else panic("the game should have been saved")
   expect saved.contains(genuine)
 
-  tab.store(:unsent, "magpie", saved.replace(genuine, damaged))
-  tab.reload()
+  reload_with(tab, saved.replace(genuine, damaged))
   expect heading(tab) == "A blue tile on your sill"
 }
 

@@ -13,16 +13,32 @@ pub fn in_chimes(tab: BrowserTab) -> List<Int> {
   Neighbor.all.map(neighbor => tab.count(css(".chime-{neighbor.name} .trinket")))
 }
 
+// The rows of whichever table the notebook shows. Each of them has four columns.
+pub fn notebook_rows(tab: BrowserTab) -> List<Text> {
+  tab.texts(css("tbody tr:has(.name) > *")).chunks(4).map(cells => cells.join(" | "))
+}
+
 pub fn saved_game(tab: BrowserTab) -> Game? {
   json.try_decode<Game>(try tab.stored(:unsent, "magpie"))
 }
 
-pub fn open_game(state: Game) -> BrowserTab {
-  tab = open_tab("/")
-  tab.store(:unsent, "magpie", json.encode(state))
+// The page takes this for another tab's save, and is told of it unless `is_heard` is false.
+pub fn store_game(tab: BrowserTab, state: Game, is_heard: Bool = true) {
+  tab.store(:unsent, "magpie", json.encode(state), is_heard: is_heard)
+}
+
+pub fn reload_with(tab: BrowserTab, save: Str) {
+  tab.store(:unsent, "magpie", save)
   tab.reload()
+}
+
+pub fn open_save(save: Str) -> BrowserTab {
+  tab = open_tab("/")
+  reload_with(tab, save)
   tab
 }
+
+pub fn open_game(state: Game) -> BrowserTab { open_save(json.encode(state)) }
 
 // The words are larger on a touch screen.
 pub fn open_phone(width: Int, height: Int) -> BrowserTab {
@@ -36,7 +52,7 @@ pub fn open_phone(width: Int, height: Int) -> BrowserTab {
 // The game with a touch screen for half of the seeds, and with a mouse for the rest.
 pub fn open_on_drawn_device(state: Game, seed: Int) -> BrowserTab {
   tab = if seed % 4 < 2 { open_phone(320, 700) } else { open_tab("/") }
-  tab.store(:unsent, "magpie", json.encode(state))
+  store_game(tab, state)
   tab
 }
 

@@ -1,7 +1,9 @@
 // What the page says and shows when you wave off something that she has brought back.
-import json
 import test_tabs { BrowserTab, css, open_tab }
-import ./helpers { await_visit, body, heading, in_chimes, open_game, pantry, pay, saved_game }
+import ./helpers {
+  await_visit, body, heading, in_chimes, notebook_rows, open_game, open_save, pantry, pay,
+  saved_game, store_game,
+}
 import ./rules/mosaic { Pattern }
 import ./rules/players
 import ./rules/sample_games {
@@ -55,9 +57,7 @@ test "the sill names Mr. Bell's chime beforehand, and then everything says that 
   expect tab.texts(css(".plan strong")) == ["a violet marble"]
 
   tab.click("The lane")
-  expect tab.texts(css("tbody tr:has(.name) > *"))
-    .chunks(4)
-    .map(cells => cells.join(" | "))
+  expect notebook_rows(tab)
     .has("A white crayon | Long, dull | Mr. Bell’s shed | In Mr. Bell’s wind chime")
 }
 
@@ -81,9 +81,7 @@ test "a peanut still buys the crayon" {
 }
 
 test "a game that was saved with the crayon back for the third time carries on" {
-  tab = open_tab("/")
-  tab.store(:unsent, "magpie", save_from_before_giving_up)
-  tab.reload()
+  tab = open_save(save_from_before_giving_up)
   expect tab.texts(css(".date")) == ["Day 7, morning"] and in_chimes(tab) == [0, 0, 0]
   expect body(tab).ends_with(crayon_warning)
   tab.click("Wave her off")
@@ -171,7 +169,7 @@ test "all that the sill says of a thing from her nest comes true" (
 test "a tab that's behind doesn't wave away the marble, which it never showed" {
   tab = open_game(choosy_game_at(6, 2))
   ahead = choosy_game_at(6, 3)
-  tab.store(:unsent, "magpie", json.encode(ahead), is_heard: false)
+  store_game(tab, ahead, is_heard: false)
   tab.click("Wave her off")
   expect heading(tab) == "A violet marble" and saved_game(tab) == ahead
 }

@@ -9,6 +9,30 @@ import ./mosaic { Pattern }
 // the colors that the mosaic still needs.
 pub type Player = miser | spendthrift | teacher
 
+// Makes the moves that `choose` gives until `is_wanted` holds. It's none if the game is won first,
+// or drags on.
+pub fn try_to_reach(
+  take state: Game,
+  choose: fn(Game) -> Move,
+  is_wanted: fn(Game) -> Bool,
+) -> Game? {
+  while not is_wanted(state) {
+    if state.is_won() or state.day >= 60 { return none }
+    state.play(choose(state))
+  }
+
+  state
+}
+
+pub fn play_until(take state: Game, choose: fn(Game) -> Move, is_wanted: fn(Game) -> Bool) -> Game {
+  try_to_reach(state, choose, is_wanted) else panic("the game should have such a moment")
+}
+
+// Whether she's on the sill, back from this errand of this day.
+pub fn is_visit(state: Game, day: Int, errand: Int) -> Bool {
+  (state.day, state.errands_today) == (day, errand) and state.stage is :bargaining(_, _)
+}
+
 pub fn play_out(player: Player, pattern: Pattern, seed: Int) -> Game {
   var state = Game(pattern, seed)
   while not state.is_won() and state.day < 60 { state.play(next_move(player, state)) }
@@ -37,6 +61,8 @@ pub fn choosy_move(state: Game) -> Move {
   if state.stage is :bargaining(id, _) and forecast.verdict(state, id) == :junk { return :wave_off }
   next_turn(:miser, state)
 }
+
+pub fn spendthrift_move(state: Game) -> Move { next_move(:spendthrift, state) }
 
 pub fn next_move(player: Player, state: Game) -> Move {
   for id in state.goods.at(:shelf) {

@@ -3,7 +3,9 @@ import random
 import ./food { Food }
 import ./game { Game, Move }
 import ./mosaic { Pattern }
-import ./players { Player, choosy_move, next_move, next_turn, offer, play_until_night }
+import ./players {
+  Player, choosy_move, is_visit, next_move, next_turn, offer, play_until, play_until_night,
+}
 
 // The game that everyone starts with.
 pub fn first_game() -> Game { Game(:poppy, 5) }
@@ -58,24 +60,17 @@ pub fn night_6_with_spoon_kept() -> Game {
 
 // The first game, played by `choosy_move` until she lands from this errand.
 pub fn choosy_game_at(day: Int, errand: Int) -> Game {
-  var state = first_game()
-  while (state.day, state.errands_today) != (day, errand) or state.stage is not :bargaining(_, _) {
-    if state.is_won() { panic("the game should have such a visit") }
-    state.play(choosy_move(state))
-  }
-
-  state
+  play_until(first_game(), choosy_move, state => is_visit(state, day, errand))
 }
 
 // Waves off this trinket, and buys all the others, until she lands with it from her nest.
-pub fn brought_back(take state: Game, id: Size) -> Game {
-  while state.day < 60 {
-    is_on_sill = state.stage == :bargaining(id, none)
-    if is_on_sill and state.unsold.has(id) { return state }
-    state.play(if is_on_sill { :wave_off } else { players.next_turn(:miser, state) })
-  }
-
-  panic("she should bring it back")
+pub fn brought_back(take start: Game, id: Size) -> Game {
+  on_sill = game.Stage.bargaining(id, none)
+  play_until(
+    start,
+    state => if state.stage == on_sill { :wave_off } else { next_turn(:miser, state) },
+    state => state.stage == on_sill and state.unsold.has(id),
+  )
 }
 
 // Luis has fetched the gold marble, which is still on your shelf. She has the gold bottle cap,

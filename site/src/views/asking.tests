@@ -1,6 +1,9 @@
 import json
 import test_tabs { BrowserTab, css, open_blank_tab, open_tab, role, wait }
-import ../helpers { body, heading, in_chimes, open_game, pantry, saved_game }
+import ../helpers {
+  body, heading, in_chimes, open_game, open_phone, open_save, pantry, reload_with, saved_game,
+  store_game,
+}
 import ../rules/game { with_all_junk }
 import ../rules/players
 import ../rules/sample_games {
@@ -27,9 +30,7 @@ test "on night 2 each neighbor says that you have too little junk" {
 }
 
 test "in a game from before there were favors, Luis swaps the gold marble for the junk that's shown" {
-  tab = open_tab("/")
-  tab.store(:unsent, "magpie", save_from_before_favors)
-  tab.reload()
+  tab = open_save(save_from_before_favors)
   expect tab.texts(css(".price")) == [6, 3, 3].map(count => "A favor costs {count} pieces of junk.")
   expect tab.count(css(".chime")) == 3 and in_chimes(tab) == [0, 0, 0]
   expect body(tab).contains("Before bed, you could ask a favor of Luis or Mr. Bell.")
@@ -123,19 +124,15 @@ test "two tabs can't each have a favor in one night" {
   tab = open_game(state)
   tab.click(css("#favor-{red_crystals_at_kiln[0]}"))
   state.play(:ask_favor(gold_marble))
-  tab.store(:unsent, "magpie", json.encode(state), is_heard: is_heard)
+  store_game(tab, state, is_heard: is_heard)
   if not is_heard { tab.click("Make the swap") }
   expect saved_game(tab) == state and in_chimes(tab) == [0, 3, 0] and tab.count(css("dialog")) == 0
 }
 
 test "a favor can be asked on a phone" {
   set_time_limit(120s)
-  tab = open_blank_tab()
-  tab.add_touch_screen()
-  tab.resize(360, 640)
-  tab.visit("/")
-  tab.store(:unsent, "magpie", json.encode(with_all_junk(first_game_on_night(4))))
-  tab.reload()
+  tab = open_phone(360, 640)
+  reload_with(tab, json.encode(with_all_junk(first_game_on_night(4))))
   expect not tab.overflows_horizontally(css("html"))
 
   tab.tap(css(".neighbor-okafor .pieces li:first-child button"))
@@ -156,7 +153,7 @@ test "when a favor has brought the last piece, the main button or N sets it, and
 
   state = saved_game(tab) else panic("the game should have been saved")
   players.play_until_night(edit state, 10)
-  tab.store(:unsent, "magpie", json.encode(state))
+  store_game(tab, state)
   ask(tab, red_crystals_at_kiln[1])
   expect tab.texts(css("#main-choice")) == ["Set it in the mosaic"]
   if each(false, true) { tab.press("n") } else { tab.click("Set it in the mosaic") }

@@ -1,6 +1,7 @@
-import json
 import test_tabs { BoundingBox, BrowserTab, css, open_tab, wait }
-import ../helpers { await_visit, body, heading, open_at_theft, open_phone, pantry, pay, serve }
+import ../helpers {
+  await_visit, body, heading, open_at_theft, open_phone, pantry, pay, serve, store_game,
+}
 import ../rules/forecast
 import ../rules/game { Game }
 import ../rules/haggling
@@ -107,12 +108,11 @@ test "more youngsters are promised only until all three have come" {
 // The first time in a spendthrift's games that she holds out with this much nerve.
 fn holding_out_with(nerve: Int) -> Game {
   for seed in 0..20 {
-    var state = Game(:poppy, seed)
-    while not state.is_won() {
-      is_holding_out = state.stage is :bargaining(_, some(_))
-      if is_holding_out and haggling.nerve(state.goods.trades) == nerve { return state }
-      state.play(players.next_move(:spendthrift, state))
-    }
+    found = players.try_to_reach(Game(:poppy, seed), players.spendthrift_move, state => {
+      state.stage is :bargaining(_, some(_)) and haggling.nerve(state.goods.trades) == nerve
+    })
+
+    if found is some(moment) { return moment }
   }
 
   panic("some game should have such a moment")
@@ -189,13 +189,14 @@ test "on any visit and at any width, no button moves as the saucer fills and emp
 
 test "the two longest choices fit side by side at 320 wide" {
   set_time_limit(120s)
-  var state = first_game()
-  while state.stage is not :night(_) or not forecast.shelf_would_finish(state) {
-    state.play(players.next_turn(:miser, state))
-  }
+  last_night = players.play_until(
+    first_game(),
+    state => players.next_turn(:miser, state),
+    state => state.stage is :night(_) and forecast.shelf_would_finish(state),
+  )
 
   tab = open_phone(320, 700)
-  tab.store(:unsent, "magpie", json.encode(state))
+  store_game(tab, last_night)
   expect tab.texts(css(".buttons button"))
     == ["Set it in the mosaic", "Give it back to Mrs. Okafor"]
   expect helpers.fits_in(tab, ".buttons button", ".counter")

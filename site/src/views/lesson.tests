@@ -1,7 +1,7 @@
 import test_tabs { BrowserTab, css, open_tab }
 import ../helpers { await_visit, body, fits_in, heading, open_at_theft, open_phone, pay, serve }
 import ../rules/game { Game }
-import ../rules/players
+import ../rules/players { is_visit, play_until, spendthrift_move }
 
 with test_tabs
 
@@ -51,12 +51,8 @@ test "a trade that put her off blue isn't blamed for her liking it" {
 
 // A spendthrift has just offered a single peanut on this visit, and she's holding out.
 fn open_at_last_offer(seed: Int, day: Int, errand: Int) -> BrowserTab {
-  var state = Game(:poppy, seed)
-  while (state.day, state.errands_today) != (day, errand) or state.stage is not :bargaining(_, _) {
-    state.play(players.next_move(:spendthrift, state))
-  }
-
-  tab = helpers.open_game(state)
+  visit = play_until(Game(:poppy, seed), spendthrift_move, state => is_visit(state, day, errand))
+  tab = helpers.open_game(visit)
   pay(tab, 1)
   tab
 }

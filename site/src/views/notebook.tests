@@ -1,11 +1,7 @@
 import test_tabs { BrowserTab, css, open_tab }
-import ../helpers { await_visit, is_table_whole, open_at_theft, open_phone, pay }
+import ../helpers { await_visit, is_table_whole, notebook_rows, open_at_theft, open_phone, pay }
 
 with test_tabs
-
-fn rows(tab: BrowserTab) -> List<Text> {
-  tab.texts(css("tbody tr:has(.name) > *")).chunks(4).map(cells => cells.join(" | "))
-}
 
 test "the bars show what two trades have taught her" {
   // She has had 3 for a blue, square, glossy tile, and 3 for a blue, square, dull block.
@@ -24,7 +20,7 @@ test "her shortlist weighs each reward against its flight" {
   // Paying 4 for the tile raises blue, square and glossy to 3.
   tab = open_tab("/")
   pay(tab, 4)
-  expect rows(tab)[..4] == [
+  expect notebook_rows(tab)[..4] == [
     "A blue toy block | 2.75 | 0.10 | 2.65",
     "A blue tile | 3.00 | 0.40 | 2.60",
     "Mr. Bell’s blue stamp | 2.75 | 0.30 | 2.45",
@@ -40,13 +36,13 @@ test "on the day's last flight, her shortlist starts with what she's flying for"
   helpers.await_visit(tab)
   for button in ["Wave her off", "Watch where she goes"] { tab.click(button) }
   expect helpers.body(tab) == "She’s making straight for the garden wall."
-  expect rows(tab)[0] == "A blue toy block | 4.62 | 0.10 | 4.52"
+  expect notebook_rows(tab)[0] == "A blue toy block | 4.62 | 0.10 | 4.52"
 }
 
 test "past trades are listed with the latest first" {
   tab = open_at_theft()
   tab.click("Past trades")
-  expect rows(tab)
+  expect notebook_rows(tab)
     == ["2 | A blue toy block | First offer | 3", "1 | A blue tile | First offer | 3"]
 }
 
@@ -59,7 +55,7 @@ test "there are no past trades at first" {
 test "with the keys alone, you can find out whose the ring on the porch is" {
   tab = open_tab("/")
   helpers.open_last_leaf_by_keys(tab)
-  expect rows(tab)
+  expect notebook_rows(tab)
     .has("Mrs. Okafor’s silver ring | Round, sparkly | Mrs. Okafor’s porch | Still there")
 }
 
@@ -71,7 +67,8 @@ test "on a phone, a past trade's trinket and price can be read without scrolling
   await_visit(tab)
   pay(tab, 1)
   tab.click("Past trades")
-  expect rows(tab)[0] == "2 | Mrs. Okafor’s gold door key | First offer | 1" and is_table_whole(tab)
+  expect notebook_rows(tab)[0] == "2 | Mrs. Okafor’s gold door key | First offer | 1"
+    and is_table_whole(tab)
 }
 
 test "on a wide screen, the lane gives each spot in full" {

@@ -1,6 +1,5 @@
-import json
 import test_tabs { BrowserTab, css, open_tab, wait }
-import ../helpers { body, heading, open_at_theft, pantry, saved_game, serve }
+import ../helpers { body, heading, open_at_theft, open_game, pantry, saved_game, serve }
 import ../rules/game { Move }
 import ../rules/players
 import ../rules/sample_games { first_game }
@@ -52,9 +51,7 @@ test "through a whole game, each move is saved, and each trinket is drawn once o
 }
 
 test "a slow and thieving game wins only the neighbors' rosette" {
-  tab = open_tab("/")
-  tab.store(:unsent, "magpie", json.encode(players.play_out(:miser, :dragonfly, 1)))
-  tab.reload()
+  tab = open_game(players.play_out(:miser, :dragonfly, 1))
   expect tab.texts(css(".awards small")) == ["Missed", "Missed", "Won"]
   expect tab.texts(css(".standings li")) == ["Fair missed", "9 thefts", "No hearts lost"]
   expect tab.texts(css(".standings .lost")) == ["Fair missed", "9 thefts"]

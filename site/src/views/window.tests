@@ -1,7 +1,6 @@
-import json
 import test_tabs { css, open_tab }
 import ../art/trinket_art { drawing_of, gap_of }
-import ../helpers
+import ../helpers { notebook_rows, open_game }
 import ../rules/game { Game, Move }
 import ../rules/mosaic { Pattern }
 import ../rules/players
@@ -52,9 +51,7 @@ test "each trinket is drawn as itself where it is, and its own spot has its gap 
   expect state.goods.find(place => place is :chime(_)).size >= 3
   expect state.goods.at(:nest(5)).size == 2 and state.goods.at(:magpie).size == 1
 
-  tab = open_tab("/")
-  tab.store(:unsent, "magpie", json.encode(state))
-  tab.reload()
+  tab = open_game(state)
 
   // The shelf, the nest or a chime may hold two that look alike.
   drawings = List.filled_by(state.goods.trinkets.size, id => drawing_in_place(state, id))
@@ -68,18 +65,14 @@ test "each trinket is drawn as itself where it is, and its own spot has its gap 
 test "whatever a tooltip says can be found with the keys" {
   set_time_limit(120s)
   state = busy_game(each(Pattern.poppy, Pattern.sailboat, Pattern.dragonfly))
-  tab = open_tab("/")
-  tab.store(:unsent, "magpie", json.encode(state))
-  tab.reload()
+  tab = open_game(state)
 
   // A tooltip that can't be given the focus has to be about a trinket, and the notebook lists
   // those.
   expect tab.texts(css("[data-tip]:not(button, [tabindex='0'], :has(.trinket, .gap))")) == []
 
   helpers.open_last_leaf_by_keys(tab)
-  rows = tab.texts(css("tbody tr:has(.name) > *"))
-    .chunks(4)
-    .map(cells => cells.join(" | ").lower_ascii())
+  rows = notebook_rows(tab).map(row => row.lower_ascii())
   expect rows.size == state.goods.trinkets.size
   for id, trinket in state.goods.trinkets {
     place = match state.goods.places[id] {
