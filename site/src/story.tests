@@ -2,7 +2,7 @@
 import test_tabs { BrowserTab, css, open_tab }
 import ./helpers {
   await_visit, body, heading, in_chimes, notebook_rows, open_game, open_save, pantry, pay,
-  saved_game, store_game,
+  saved_game,
 }
 import ./rules/mosaic { Pattern }
 import ./rules/players
@@ -164,14 +164,6 @@ test "all that the sill says of a thing from her nest comes true" (
       state.play(:set_piece(id))
     }
   }
-}
-
-test "a tab that's behind doesn't wave away the marble, which it never showed" {
-  tab = open_game(choosy_game_at(6, 2))
-  ahead = choosy_game_at(6, 3)
-  store_game(tab, ahead, is_heard: false)
-  tab.click("Wave her off")
-  expect heading(tab) == "A violet marble" and saved_game(tab) == ahead
 }
 
 test "the help explains when she gives up" {

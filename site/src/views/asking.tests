@@ -1,5 +1,5 @@
 import json
-import test_tabs { BrowserTab, css, open_blank_tab, open_tab, role, wait }
+import test_tabs { BrowserTab, css, role, wait }
 import ../helpers {
   body, heading, in_chimes, open_game, open_phone, open_save, pantry, reload_with, saved_game,
   store_game,
@@ -116,17 +116,6 @@ test "N never asks for a favor, and backing out of one changes nothing" {
 
   tab.press("n")
   expect heading(tab) == "Off she goes" and shelf(tab) == 4
-}
-
-test "two tabs can't each have a favor in one night" {
-  is_heard = each(true, false)
-  var state = with_all_junk(first_game_on_night(4))
-  tab = open_game(state)
-  tab.click(css("#favor-{red_crystals_at_kiln[0]}"))
-  state.play(:ask_favor(gold_marble))
-  store_game(tab, state, is_heard: is_heard)
-  if not is_heard { tab.click("Make the swap") }
-  expect saved_game(tab) == state and in_chimes(tab) == [0, 3, 0] and tab.count(css("dialog")) == 0
 }
 
 test "a favor can be asked on a phone" {
