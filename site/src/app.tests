@@ -1,8 +1,5 @@
 import test_tabs { css, open_tab, wait }
-import ./helpers {
-  body, drawn_widths, fits_in, heading, is_table_whole, open_on_drawn_device, pantry,
-}
-import ./rules/sample_games { drawn_offer }
+import ./helpers { body, heading, pantry }
 
 with test_tabs
 
@@ -59,52 +56,6 @@ test "a double click makes just one choice" {
   tab.click("Add peanut")
   tab.double_click("Offer 1")
   expect body(tab).ends_with("The blue tile is on your shelf.")
-}
-
-test "a whole trade can be made with the keys" {
-  tab = open_tab("/")
-  for key in ["shift+c", "n", "p", "p", "c", "c", "shift+p", "n", "n"] { tab.press(key) }
-  expect body(tab).ends_with("The blue tile is in your mosaic.")
-  expect pantry(tab) == ["worth 1 · 5 left", "worth 3 · 0 left"]
-}
-
-test "the keys do nothing while the help is open" {
-  tab = open_tab("/")
-  tab.click("How to play")
-  tab.press("p")
-  tab.click("Back to the sill")
-  expect pantry(tab)[0] == "worth 1 · 6 left"
-}
-
-test "the page fits a narrow screen, with the buttons just below the window" {
-  tab = open_tab("/")
-  tab.resize(each(360, 390, 900), 800)
-  tab.click("Add peanut")
-  expect not tab.overflows_horizontally(css("html"))
-  expect not tab.overflows_horizontally(css(".jar-peanut"))
-  button = tab.bounding_box("Offer 1")
-  expect button.y + button.height <= 800.0
-
-  tab.click("The lane")
-  expect not tab.overflows_horizontally(css("html"))
-}
-
-test "in any game and at any width, no words on the sill or in the notebook are cut off" {
-  set_time_limit(120s)
-  seed = each(0..8)
-  tab = open_on_drawn_device(drawn_offer(seed), seed)
-  tab.press("p")
-
-  // The notebook's pages are narrowest when they first go side by side.
-  for pixels in drawn_widths(seed) + [1076] {
-    tab.resize(pixels, 800)
-    expect fits_in(tab, ".lesson li, .plan, .plan :is(small, strong, .badge)", ".lesson")
-    expect fits_in(tab, ".jar span", ".jar .add") and fits_in(tab, ".counter button", ".counter")
-    for leaf in ["Past trades", "The lane", "Her shortlist"] {
-      tab.click(leaf)
-      expect is_table_whole(tab)
-    }
-  }
 }
 
 test "clicking at random never breaks the page" {

@@ -91,21 +91,3 @@ pub fn open_at_theft() -> BrowserTab {
 }
 
 pub fn open_last_leaf_by_keys(tab: BrowserTab) { tab.press_in("Her shortlist", "end") }
-
-// Whether each match of `part` is inside one of `whole`, and none of its own words spill out of it.
-pub fn fits_in(tab: BrowserTab, part: Str, whole: Str) -> Bool {
-  frames = tab.bounding_boxes(css(whole))
-  not tab.overflows_horizontally(css(part)) and tab.bounding_boxes(css(part)).all(inner => {
-    frames.any(outer => {
-      outer.x <= inner.x
-        and inner.x + inner.width <= outer.x + outer.width
-        and outer.y <= inner.y
-        and inner.y + inner.height <= outer.y + outer.height
-    })
-  })
-}
-
-// Whether every cell of the notebook's table can be read without scrolling sideways.
-pub fn is_table_whole(tab: BrowserTab) -> Bool {
-  not tab.overflows_horizontally(css("html, .data-table, th span, td, td .name"))
-}

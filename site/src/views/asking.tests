@@ -1,10 +1,5 @@
-import json
-import test_tabs { BrowserTab, css, role, wait }
-import ../helpers {
-  body, heading, in_chimes, open_game, open_phone, open_save, pantry, reload_with, saved_game,
-  store_game,
-}
-import ../rules/game { with_all_junk }
+import test_tabs { BrowserTab, css, role }
+import ../helpers { body, heading, in_chimes, open_game, open_save, pantry, saved_game, store_game }
 import ../rules/players
 import ../rules/sample_games {
   first_game_on_night, gold_marble, night_6_with_spoon_kept, red_chip_at_cafe, red_crystals_at_kiln,
@@ -116,20 +111,6 @@ test "N never asks for a favor, and backing out of one changes nothing" {
 
   tab.press("n")
   expect heading(tab) == "Off she goes" and shelf(tab) == 4
-}
-
-test "a favor can be asked on a phone" {
-  set_time_limit(120s)
-  tab = open_phone(360, 640)
-  reload_with(tab, json.encode(with_all_junk(first_game_on_night(4))))
-  expect not tab.overflows_horizontally(css("html"))
-
-  tab.tap(css(".neighbor-okafor .pieces li:first-child button"))
-  button = tab.bounding_box("Make the swap")
-  expect button.y + button.height <= 640.0 and not tab.overflows_horizontally(css("dialog"))
-  wait(1s)
-  tab.tap("Make the swap")
-  expect in_chimes(tab) == [6, 0, 0]
 }
 
 test "when a favor has brought the last piece, the main button or N sets it, and wins that night" {

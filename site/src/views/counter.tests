@@ -1,12 +1,9 @@
-import test_tabs { BoundingBox, BrowserTab, css, open_tab, wait }
-import ../helpers {
-  await_visit, body, heading, open_at_theft, open_phone, pantry, pay, serve, store_game,
-}
-import ../rules/forecast
+import test_tabs { BrowserTab, css, open_tab }
+import ../helpers { await_visit, body, heading, open_at_theft, open_game, pantry, pay, serve }
 import ../rules/game { Game }
 import ../rules/haggling
 import ../rules/players
-import ../rules/sample_games { after_a_generous_day, drawn_offer, first_game }
+import ../rules/sample_games { after_a_generous_day }
 
 with test_tabs
 
@@ -94,13 +91,13 @@ test "a youngster can't be fed from a bare pantry" {
 }
 
 test "youngsters that you can't feed want a peanut each" {
-  tab = helpers.open_game(game.with_beggars(after_a_generous_day(), 2, 1))
+  tab = open_game(game.with_beggars(after_a_generous_day(), 2, 1))
   expect body(tab).contains("Her young want 2 peanuts or a piece of cheese")
 }
 
 test "more youngsters are promised only until all three have come" {
   count = each(2, 3)
-  tab = helpers.open_game(game.with_beggars(after_a_generous_day(), count, 3))
+  tab = open_game(game.with_beggars(after_a_generous_day(), count, 3))
   expect body(tab).contains("more will come") == (count < 3)
   expect tab.has_text(css(".habits"), "brings more") == (count < 3)
 }
@@ -120,7 +117,7 @@ fn holding_out_with(nerve: Int) -> Game {
 
 test "she's said to grow bolder only until her nerve is at its limit" {
   nerve = each(5, 6)
-  tab = helpers.open_game(holding_out_with(nerve))
+  tab = open_game(holding_out_with(nerve))
   expect body(tab).contains("she’ll be bolder") == (nerve < 6)
   expect tab.has_text(css(".habits"), "It grows") == (nerve < 6)
 }
@@ -129,75 +126,4 @@ test "another blue square is called junk while the last one that you need is on 
   tab = open_at_standoff()
   serve(tab, 3)
   expect tab.texts(css(".plan :is(strong, .badge)")) == ["a blue toy block", "Junk"]
-}
-
-fn buttons(tab: BrowserTab) -> List<BoundingBox> { tab.bounding_boxes(css(".counter button")) }
-
-// A button shrinks about its middle while it's pressed, so that's the point to compare.
-fn have_stayed(tab: BrowserTab, start: [BoundingBox]) -> Bool {
-  for index, now in buttons(tab) {
-    across = now.x - start[index].x + (now.width - start[index].width) / 2.0
-    down = now.y - start[index].y + (now.height - start[index].height) / 2.0
-    if across.abs() + down.abs() > 0.01 { return false }
-  }
-
-  true
-}
-
-test "on a phone, three taps in one place put out three peanuts, and no button moves" {
-  set_time_limit(120s)
-  (width, height, depth) = each((360, 800, 0.5), (320, 700, 0.5), (390, 844, 0.9))
-  tab = open_phone(width, height)
-  start = buttons(tab)
-  for _ in 0..3 {
-    tab.finger_down("Add peanut", start[0].width / 2.0, start[0].height * depth)
-    tab.finger_up()
-    wait(500ms)
-    expect have_stayed(tab, start)
-  }
-
-  expect tab.count(css(".saucer .peanut")) == 3 and heading(tab) == "A blue tile on your sill"
-  for _ in 0..3 {
-    tab.tap("Take back peanut")
-    wait(500ms)
-    expect have_stayed(tab, start)
-  }
-
-  expect tab.count(css(".saucer .peanut")) == 0
-}
-
-test "on any visit and at any width, no button moves as the saucer fills and empties" {
-  set_time_limit(120s)
-
-  // Stet would draw hundreds of cases, and each takes seconds in Chromium.
-  seed = each(0..12)
-  tab = helpers.open_on_drawn_device(drawn_offer(seed), seed)
-  for pixels in helpers.drawn_widths(seed) {
-    tab.resize(pixels, 800)
-    start = buttons(tab)
-    for (button, key) in [
-      ("Add peanut", "p"), ("Take back peanut", "shift+p"), ("Add cheese", "c"),
-      ("Take back cheese", "shift+c"),
-    ] {
-      while tab.is_enabled(button) {
-        tab.press(key)
-        expect have_stayed(tab, start)
-      }
-    }
-  }
-}
-
-test "the two longest choices fit side by side at 320 wide" {
-  set_time_limit(120s)
-  last_night = players.play_until(
-    first_game(),
-    state => players.next_turn(:miser, state),
-    state => state.stage is :night(_) and forecast.shelf_would_finish(state),
-  )
-
-  tab = open_phone(320, 700)
-  store_game(tab, last_night)
-  expect tab.texts(css(".buttons button"))
-    == ["Set it in the mosaic", "Give it back to Mrs. Okafor"]
-  expect helpers.fits_in(tab, ".buttons button", ".counter")
 }

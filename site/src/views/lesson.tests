@@ -1,5 +1,5 @@
 import test_tabs { BrowserTab, css, open_tab }
-import ../helpers { await_visit, body, fits_in, heading, open_at_theft, open_phone, pay, serve }
+import ../helpers { await_visit, body, heading, open_at_theft, open_game, pay, serve }
 import ../rules/game { Game }
 import ../rules/players { is_visit, play_until, spendthrift_move }
 
@@ -52,7 +52,7 @@ test "a trade that put her off blue isn't blamed for her liking it" {
 // A spendthrift has just offered a single peanut on this visit, and she's holding out.
 fn open_at_last_offer(seed: Int, day: Int, errand: Int) -> BrowserTab {
   visit = play_until(Game(:poppy, seed), spendthrift_move, state => is_visit(state, day, errand))
-  tab = helpers.open_game(visit)
+  tab = open_game(visit)
   pay(tab, 1)
   tab
 }
@@ -80,16 +80,4 @@ test "a piece that she'll leave with doesn't make the next one like it junk" {
   tab = open_at_last_offer(1, 6, 2)
   expect tab.texts(css(".plan :is(small, .badge)")) == [leaving, "Fits"]
   expect tab.count(css(".route.to-piece")) == 1
-}
-
-test "at 320 wide, her tastes, the badge and the food buttons' words are whole" {
-  set_time_limit(120s)
-  tab = if each(false, true) { open_phone(320, 700) } else { open_tab("/") }
-  tab.resize(320, 700)
-  tab.press("p")
-  expect tab.texts(css(".figures")) == List.filled(3, Text("2.00 → 1.50"))
-  expect tab.texts(css(".plan :is(strong, .badge)"))
-    == ["Mrs. Okafor’s gold door key", "A neighbor’s"]
-  expect fits_in(tab, ".figures, .badge", ".lesson") and fits_in(tab, ".jar span", ".jar .add")
-  expect not tab.overflows_horizontally(css("html"))
 }

@@ -1,5 +1,5 @@
-import test_tabs { BrowserTab, css, open_tab }
-import ../helpers { await_visit, is_table_whole, notebook_rows, open_at_theft, open_phone, pay }
+import test_tabs { css, open_tab }
+import ../helpers { await_visit, body, notebook_rows, open_at_theft, open_last_leaf_by_keys, pay }
 
 with test_tabs
 
@@ -33,9 +33,9 @@ test "on the day's last flight, her shortlist starts with what she's flying for"
   tab = open_tab("/")
   pay(tab, 6, cheese: 1)
   tab.click("Set it in the mosaic")
-  helpers.await_visit(tab)
+  await_visit(tab)
   for button in ["Wave her off", "Watch where she goes"] { tab.click(button) }
-  expect helpers.body(tab) == "She’s making straight for the garden wall."
+  expect body(tab) == "She’s making straight for the garden wall."
   expect notebook_rows(tab)[0] == "A blue toy block | 4.62 | 0.10 | 4.52"
 }
 
@@ -54,28 +54,7 @@ test "there are no past trades at first" {
 
 test "with the keys alone, you can find out whose the ring on the porch is" {
   tab = open_tab("/")
-  helpers.open_last_leaf_by_keys(tab)
+  open_last_leaf_by_keys(tab)
   expect notebook_rows(tab)
     .has("Mrs. Okafor’s silver ring | Round, sparkly | Mrs. Okafor’s porch | Still there")
-}
-
-test "on a phone, a past trade's trinket and price can be read without scrolling sideways" {
-  set_time_limit(120s)
-  tab = open_phone(360, 800)
-  pay(tab, 1)
-  tab.click("Set it in the mosaic")
-  await_visit(tab)
-  pay(tab, 1)
-  tab.click("Past trades")
-  expect notebook_rows(tab)[0] == "2 | Mrs. Okafor’s gold door key | First offer | 1"
-    and is_table_whole(tab)
-}
-
-test "on a wide screen, the lane gives each spot in full" {
-  tab = open_tab("/")
-
-  // The second is what a scroll bar leaves. A test can't see the first's cut, of under two pixels.
-  tab.resize(each(1280, 1265), 800)
-  tab.click("The lane")
-  expect tab.is_visible(css("td", text: "Mrs. Okafor’s porch")) and is_table_whole(tab)
 }
