@@ -13,6 +13,8 @@ pub fn in_chimes(tab: BrowserTab) -> List<Int> {
   Neighbor.all.map(neighbor => tab.count(css(".chime-{neighbor.name} .trinket")))
 }
 
+pub fn open_last_leaf_by_keys(tab: BrowserTab) { tab.press_in("Her shortlist", "end") }
+
 // The rows of whichever table the notebook shows. Each of them has four columns.
 pub fn notebook_rows(tab: BrowserTab) -> List<Text> {
   tab.texts(css("tbody tr:has(.name) > *")).chunks(4).map(cells => cells.join(" | "))
@@ -90,4 +92,19 @@ pub fn open_at_theft() -> BrowserTab {
   tab
 }
 
-pub fn open_last_leaf_by_keys(tab: BrowserTab) { tab.press_in("Her shortlist", "end") }
+// After three trades at 3 each, all that's left in the pantry is Mr. Bell's cheese.
+pub fn open_at_dusk() -> BrowserTab {
+  tab = open_at_theft()
+  pay(tab, 0, cheese: 1)
+  for button in ["Give it back to Mr. Bell", "Call it a day"] { tab.click(button) }
+  tab
+}
+
+// She expects 2.77 for the second tile, and with a nerve of 3 she asks three fifths of that.
+pub fn open_at_standoff() -> BrowserTab {
+  tab = open_at_dusk()
+  tab.click("Shoo")
+  await_visit(tab, button: "Go to bed")
+  pay(tab, 1)
+  tab
+}

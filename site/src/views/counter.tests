@@ -1,5 +1,8 @@
-import test_tabs { BrowserTab, css, open_tab }
-import ../helpers { await_visit, body, heading, open_at_theft, open_game, pantry, pay, serve }
+import test_tabs { css, open_tab }
+import ../helpers {
+  await_visit, body, heading, open_at_dusk, open_at_standoff, open_at_theft, open_game, pantry, pay,
+  serve,
+}
 import ../rules/game { Game }
 import ../rules/haggling
 import ../rules/players
@@ -7,21 +10,28 @@ import ../rules/sample_games { after_a_generous_day }
 
 with test_tabs
 
-// After three trades at 3 each, all that's left in the pantry is Mr. Bell's cheese.
-fn open_at_dusk() -> BrowserTab {
-  tab = open_at_theft()
-  pay(tab, 0, cheese: 1)
-  for button in ["Give it back to Mr. Bell", "Call it a day"] { tab.click(button) }
-  tab
+test "paying for the tile takes the food from the pantry, and puts the tile on your shelf" {
+  tab = open_tab("/")
+  expect heading(tab) == "A blue tile on your sill"
+  for button in ["Add peanut", "Add peanut", "Add cheese", "Take back peanut"] { tab.click(button) }
+  expect tab.count(css(".saucer .peanut")) == 1 and tab.count(css(".saucer .cheese")) == 1
+  expect pantry(tab) == ["worth 1 · 5 left", "worth 3 · 0 left"]
+
+  tab.click("Offer 4")
+  expect body(tab).ends_with("The blue tile is on your shelf.")
+  expect pantry(tab) == ["worth 1 · 5 left", "worth 3 · 0 left"]
+  expect tab.count(css(".saucer .morsel")) == 0
 }
 
-// She expects 2.77 for the second tile, and with a nerve of 3 she asks three fifths of that.
-fn open_at_standoff() -> BrowserTab {
-  tab = open_at_dusk()
-  tab.click("Shoo")
-  await_visit(tab, button: "Go to bed")
-  pay(tab, 1)
-  tab
+test "an empty saucer can't be offered, and waving her off costs no food" {
+  tab = open_tab("/")
+  expect tab.is_disabled("Put out some food")
+  tab.click("Add cheese")
+  expect tab.is_disabled("Add cheese")
+
+  tab.click("Wave her off")
+  expect heading(tab) == "No deal" and tab.count(css(".hoard .trinket")) == 1
+  expect pantry(tab) == ["worth 1 · 6 left", "worth 3 · 1 left"]
 }
 
 test "a generous day brings a youngster, who'll take cheese when there are no peanuts" {
@@ -120,10 +130,4 @@ test "she's said to grow bolder only until her nerve is at its limit" {
   tab = open_game(holding_out_with(nerve))
   expect body(tab).contains("she’ll be bolder") == (nerve < 6)
   expect tab.has_text(css(".habits"), "It grows") == (nerve < 6)
-}
-
-test "another blue square is called junk while the last one that you need is on the sill" {
-  tab = open_at_standoff()
-  serve(tab, 3)
-  expect tab.texts(css(".plan :is(strong, .badge)")) == ["a blue toy block", "Junk"]
 }

@@ -1,5 +1,7 @@
 import test_tabs { BrowserTab, css, open_tab }
-import ../helpers { await_visit, body, heading, open_at_theft, open_game, pay, serve }
+import ../helpers {
+  await_visit, body, heading, open_at_standoff, open_at_theft, open_game, pay, serve,
+}
 import ../rules/game { Game }
 import ../rules/players { is_visit, play_until, spendthrift_move }
 
@@ -80,4 +82,10 @@ test "a piece that she'll leave with doesn't make the next one like it junk" {
   tab = open_at_last_offer(1, 6, 2)
   expect tab.texts(css(".plan :is(small, .badge)")) == [leaving, "Fits"]
   expect tab.count(css(".route.to-piece")) == 1
+}
+
+test "another blue square is called junk while the last one that you need is on the sill" {
+  tab = open_at_standoff()
+  serve(tab, 3)
+  expect tab.texts(css(".plan :is(strong, .badge)")) == ["a blue toy block", "Junk"]
 }

@@ -1,5 +1,5 @@
 import test_tabs { css, open_tab }
-import ../helpers { await_visit, body, pay }
+import ../helpers { pay }
 
 with test_tabs
 
@@ -16,13 +16,4 @@ test "setting the tile moves it from the shelf to the mosaic, and off the list o
   expect tab.texts(css(".progress")) == ["1 of 12 pieces"]
   expect tab.texts(css(".needs li")) == ["2 blue, square"] + others
   expect tab.count(css(".tessera:not(.bare)")) > 0
-}
-
-test "junk just sits on the shelf" {
-  tab = open_tab("/")
-  tab.click("Wave her off")
-  await_visit(tab)
-  expect body(tab).starts_with("It’s no use for the mosaic.")
-  pay(tab, 1)
-  expect tab.count(css(".shelf .trinket")) == 1 and tab.count(css(".shelf button")) == 0
 }

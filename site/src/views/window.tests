@@ -1,11 +1,35 @@
-import test_tabs { css, open_tab }
+import test_tabs { css, open_tab, wait }
 import ../art/trinket_art { drawing_of, gap_of }
-import ../helpers { notebook_rows, open_game }
+import ../helpers { body, heading, notebook_rows, open_game, open_last_leaf_by_keys }
 import ../rules/game { Game, Move }
 import ../rules/mosaic { Pattern }
 import ../rules/players
 
 with test_tabs
+
+test "the lane starts with one gap, where the blue tile was" {
+  tab = open_tab("/")
+  expect tab.count(css(".spot .trinket")) == 35
+  expect tab.attribute(css(".spot:has(.gap)"), "data-tip")
+    == "The blue tile was here. The magpie has it."
+}
+
+test "the gap appears when she picks a thing up, and a reload doesn't strand her" {
+  tab = open_tab("/")
+  tab.click("Wave her off")
+  tab.click("Watch where she goes")
+  expect body(tab) == "She’s making straight for the garden wall." and tab.count(css(".gap")) == 1
+
+  // The chip is at (80, 511), and she hovers just beside it.
+  expect (tab.attribute(css(".magpie"), "style") else "").contains("translate(114px, 533px)")
+
+  wait(1200ms)
+  expect body(tab) == "She has the violet glass chip in her beak." and tab.count(css(".gap")) == 2
+  tab.reload()
+  wait(1200ms)
+  expect heading(tab) == "A violet glass chip"
+  expect tab.texts(css(".date")) == ["Day 1, midday"]
+}
 
 // She's flying back with one trinket, and there are others in every other sort of place.
 fn busy_game(pattern: Pattern) -> Game {
@@ -71,7 +95,7 @@ test "whatever a tooltip says can be found with the keys" {
   // those.
   expect tab.texts(css("[data-tip]:not(button, [tabindex='0'], :has(.trinket, .gap))")) == []
 
-  helpers.open_last_leaf_by_keys(tab)
+  open_last_leaf_by_keys(tab)
   rows = notebook_rows(tab).map(row => row.lower_ascii())
   expect rows.size == state.goods.trinkets.size
   for id, trinket in state.goods.trinkets {
