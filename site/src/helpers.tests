@@ -7,6 +7,7 @@ import ./rules/lane { Neighbor }
 
 pub fn heading(tab: BrowserTab) -> Text { tab.texts(css(".story h2")).join("") }
 pub fn body(tab: BrowserTab) -> Text { tab.texts(css(".story p")).join("") }
+pub fn main_button(tab: BrowserTab) -> Text { tab.texts(css("#main-choice")).join("") }
 pub fn pantry(tab: BrowserTab) -> List<Text> { tab.texts(css(".jar small")) }
 
 pub fn in_chimes(tab: BrowserTab) -> List<Int> {

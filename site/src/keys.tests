@@ -1,5 +1,5 @@
-import test_tabs { open_tab }
-import ./helpers { body, pantry }
+import test_tabs { BrowserTab, css, open_tab }
+import ./helpers { body, main_button, pantry }
 
 with test_tabs
 
@@ -16,4 +16,19 @@ test "the keys do nothing while the help is open" {
   tab.press("p")
   tab.click("Back to the sill")
   expect pantry(tab)[0] == "worth 1 · 6 left"
+}
+
+fn hold(tab: BrowserTab, key: Str) {
+  tab.key_down(key)
+  for _ in 0..5 { tab.key_repeat(key) }
+  tab.key_up(key)
+}
+
+test "a key that's held down acts just once" {
+  tab = open_tab("/")
+  hold(tab, "p")
+  expect tab.count(css(".saucer .peanut")) == 1
+  hold(tab, "n")
+  expect body(tab).ends_with("The blue tile is on your shelf.")
+  expect main_button(tab) == "Set it in the mosaic"
 }

@@ -62,6 +62,12 @@ pub fn choosy_move(state: Game) -> Move {
   next_turn(:miser, state)
 }
 
+// A miser who sets each piece at once, and gives nothing back.
+pub fn hoarding_move(state: Game) -> Move {
+  piece = state.goods.at(:shelf).first_where(id => state.allows(:set_piece(id)))
+  if piece is some(id) { :set_piece(id) } else { next_turn(:miser, state) }
+}
+
 pub fn spendthrift_move(state: Game) -> Move { next_move(:spendthrift, state) }
 
 pub fn next_move(player: Player, state: Game) -> Move {

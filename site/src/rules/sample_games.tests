@@ -4,7 +4,8 @@ import ./food { Food }
 import ./game { Game, Move }
 import ./mosaic { Pattern }
 import ./players {
-  Player, choosy_move, is_visit, next_move, next_turn, offer, play_until, play_until_night,
+  Player, choosy_move, hoarding_move, is_visit, next_move, next_turn, offer, play_until,
+  play_until_night,
 }
 
 // The game that everyone starts with.
@@ -61,6 +62,16 @@ pub fn night_6_with_spoon_kept() -> Game {
 // The first game, played by `choosy_move` until she lands from this errand.
 pub fn choosy_game_at(day: Int, errand: Int) -> Game {
   play_until(first_game(), choosy_move, state => is_visit(state, day, errand))
+}
+
+// The first game, played by `hoarding_move` until she lands from this errand.
+pub fn hoarding_game_at(day: Int, errand: Int) -> Game {
+  play_until(first_game(), hoarding_move, state => is_visit(state, day, errand))
+}
+
+// The same game, on this night.
+pub fn hoarding_game_on_night(night: Int) -> Game {
+  play_until(first_game(), hoarding_move, state => state.day == night and state.stage is :night(_))
 }
 
 // Waves off this trinket, and buys all the others, until she lands with it from her nest.

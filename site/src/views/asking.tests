@@ -1,9 +1,12 @@
 import test_tabs { BrowserTab, css, role }
-import ../helpers { body, heading, in_chimes, open_game, open_save, pantry, saved_game, store_game }
+import ../helpers {
+  await_visit, body, heading, in_chimes, main_button, open_game, open_save, pantry, pay, saved_game,
+  store_game,
+}
 import ../rules/players
 import ../rules/sample_games {
-  first_game_on_night, gold_marble, night_6_with_spoon_kept, red_chip_at_cafe, red_crystals_at_kiln,
-  save_from_before_favors, sugar_spoon,
+  after, first_game_on_night, gold_marble, night_6_with_spoon_kept, red_chip_at_cafe,
+  red_crystals_at_kiln, save_from_before_favors, sugar_spoon,
 }
 
 with test_tabs
@@ -80,6 +83,33 @@ test "when Luis fetches what she was going for, the forecast moves on, and comes
   expect tab.count(css(".price")) == 3 and tab.count(css(".pieces, .excuse")) == 0
 }
 
+test "a spare piece becomes junk, and pays for a favor, once its slot has been filled" {
+  var state = after(first_game_on_night(3), [:ask_favor(gold_marble)])
+  players.play_until_night(edit state, 8, kept: gold_marble)
+  tab = open_game(state)
+  await_visit(tab, button: "Go to bed")
+  for _ in 0..2 {
+    pay(tab, 1)
+    if main_button(tab) != "Watch where she goes" { tab.click(css("#main-choice")) }
+    await_visit(tab)
+  }
+
+  expect heading(tab) == "A gold bottle cap" and tab.texts(css(".date")) == ["Day 9, afternoon"]
+  expect body(tab).starts_with("It’s no use for the mosaic.")
+  pay(tab, 1)
+  expect tab.is_visible("Gold marble: Set it in the mosaic")
+  tab.click("Gold bottle cap: Set it in the mosaic")
+  expect not tab.is_visible("Gold marble: Set it in the mosaic")
+
+  tab.click("Call it a day")
+  tab.click(css("#favor-{red_crystals_at_kiln[0]}"))
+  expect tab.texts(css("dialog h2")) == ["Ask Mr. Bell for the red crystal?"]
+  expect tab.texts(css(".payment li")) == [
+    "Violet marble", "Silver marble", "Silver tile", "Gold marble", "Violet glass chip",
+    "White glass chip",
+  ]
+}
+
 test "a favor can bring the last piece" {
   tab = open_game(first_game_on_night(10))
   ask(tab, red_crystals_at_kiln[1])
@@ -118,14 +148,14 @@ test "when a favor has brought the last piece, the main button or N sets it, and
   tab = open_game(state)
   tab.click("Ask Luis for the blue tile from the duck pond")
   tab.click("Make the swap")
-  expect tab.texts(css("#main-choice")) == ["Go to bed"]
+  expect main_button(tab) == "Go to bed"
   tab.click("Blue tile: Set it in the mosaic")
 
   state = saved_game(tab) else panic("the game should have been saved")
   players.play_until_night(edit state, 10)
   store_game(tab, state)
   ask(tab, red_crystals_at_kiln[1])
-  expect tab.texts(css("#main-choice")) == ["Set it in the mosaic"]
+  expect main_button(tab) == "Set it in the mosaic"
   if each(false, true) { tab.press("n") } else { tab.click("Set it in the mosaic") }
   expect body(tab).starts_with("It took 10 days and 30 trades. She stole 9 times")
 }

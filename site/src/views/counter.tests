@@ -1,12 +1,12 @@
 import test_tabs { css, open_tab }
 import ../helpers {
-  await_visit, body, heading, open_at_dusk, open_at_standoff, open_at_theft, open_game, pantry, pay,
-  serve,
+  await_visit, body, heading, main_button, open_at_dusk, open_at_standoff, open_at_theft, open_game,
+  pantry, pay, serve,
 }
 import ../rules/game { Game }
 import ../rules/haggling
 import ../rules/players
-import ../rules/sample_games { after_a_generous_day }
+import ../rules/sample_games { after_a_generous_day, first_game_on_night }
 
 with test_tabs
 
@@ -32,6 +32,20 @@ test "an empty saucer can't be offered, and waving her off costs no food" {
   tab.click("Wave her off")
   expect heading(tab) == "No deal" and tab.count(css(".hoard .trinket")) == 1
   expect pantry(tab) == ["worth 1 · 6 left", "worth 3 · 1 left"]
+}
+
+test "the saucer holds 9, however much is in the pantry" {
+  tab = open_game(first_game_on_night(2))
+  await_visit(tab, button: "Go to bed")
+  expect pantry(tab) == ["worth 1 · 12 left", "worth 3 · 2 left"]
+  for count in 1..=9 {
+    tab.click("Add peanut")
+    expect tab.is_disabled("Add cheese") == (count >= 7)
+    expect tab.is_disabled("Add peanut") == (count == 9)
+  }
+
+  tab.press("p")
+  expect main_button(tab) == "Offer 9" and pantry(tab)[0] == "worth 1 · 3 left"
 }
 
 test "a generous day brings a youngster, who'll take cheese when there are no peanuts" {
@@ -69,6 +83,45 @@ test "she comes down by one peanut if you stand firm" {
   tab = open_at_standoff()
   tab.click("Stand firm at 1")
   expect body(tab).contains("lost some nerve") and pantry(tab)[0] == "worth 1 · 5 left"
+}
+
+test "if you drop your offer she leaves as forecast, and next day makes for her nest" {
+  tab = open_tab("/")
+  pay(tab, 0, cheese: 1)
+  for _ in 0..2 {
+    tab.click("Set it in the mosaic")
+    await_visit(tab)
+    pay(tab, 3)
+  }
+
+  for button in ["Give it back to Mr. Bell", "Call it a day", "Give some cheese"] {
+    tab.click(button)
+  }
+
+  await_visit(tab, button: "Go to bed")
+  pay(tab, 3)
+  tab.click("Set it in the mosaic")
+  await_visit(tab)
+  expect heading(tab) == "A blue toy block" and tab.texts(css(".date")) == ["Day 2, midday"]
+  pay(tab, 2)
+  expect heading(tab) == "She’s holding out for 3"
+
+  tab.click("Take back peanut")
+  expect main_button(tab) == "Drop to 1"
+  expect tab.texts(css(".plan :is(small, strong, .badge)"))
+    == ["That’s too low. She’ll leave, and then go after", "a silver toy block", "Junk"]
+  tab.click("Drop to 1")
+  expect heading(tab) == "No deal" and pantry(tab)[0] == "worth 1 · 3 left"
+  expect tab.texts(css(".habits h3"))[0] == "Nerve: 4 of 6"
+
+  await_visit(tab)
+  expect heading(tab) == "A silver toy block"
+  for button in ["Wave her off", "Call it a day"] { tab.click(button) }
+  expect heading(tab) == "She has sent 2 youngsters" and main_button(tab) == "Give 2 peanuts"
+  tab.click("Give 2 peanuts")
+  expect pantry(tab)[0] == "worth 1 · 1 left"
+  tab.click("Go to bed")
+  expect body(tab) == "She’s making straight for her nest."
 }
 
 test "with a bare pantry you can only wave her off, and she'll take a peanut for it tomorrow" {

@@ -4,6 +4,7 @@ import ../helpers {
 }
 import ../rules/game { Game }
 import ../rules/players { is_visit, play_until, spendthrift_move }
+import ../rules/sample_games { hoarding_game_at }
 
 with test_tabs
 
@@ -88,4 +89,15 @@ test "another blue square is called junk while the last one that you need is on 
   tab = open_at_standoff()
   serve(tab, 3)
   expect tab.texts(css(".plan :is(strong, .badge)")) == ["a blue toy block", "Junk"]
+}
+
+test "once the lane is bare, there's nothing to forecast, and one night follows another" {
+  tab = open_game(hoarding_game_at(12, 3))
+  serve(tab, 1)
+  expect heading(tab) == "A red crystal"
+  expect tab.texts(css(".plan")) == ["There’s nothing else for her to fetch just now."]
+  expect tab.is_visible("There’s nothing for her to fetch.")
+
+  for button in ["Offer 1", "Call it a day", "Go to bed"] { tab.click(button) }
+  expect tab.texts(css(".date")) == ["Day 13, night"]
 }

@@ -1,5 +1,6 @@
 import test_tabs { BrowserTab, css, open_tab }
-import ../helpers { await_visit, body, heading, open_at_theft, pantry, pay }
+import ../helpers { await_visit, body, heading, open_at_theft, open_game, pantry, pay }
+import ../rules/sample_games { hoarding_game_on_night }
 
 with test_tabs
 
@@ -39,6 +40,15 @@ test "keeping the stamp overnight costs one of Mr. Bell's hearts, and his peanut
 
   tab.click("Go to bed")
   expect hearts(tab) == [3, 3, 2] and pantry(tab)[0] == "worth 1 · 5 left"
+}
+
+test "if you give nothing back, all three lie awake by night 6, and bring no peanuts" {
+  tab = open_game(hoarding_game_on_night(6))
+  expect body(tab).starts_with("Mrs. Okafor, Luis and Mr. Bell will lie awake")
+  expect body(tab).ends_with("You’ll have 3 peanuts more in the morning.")
+  expect hearts(tab) == [0, 3, 2]
+  expect tab.texts(css(".standings li")) == ["Fair on day 8", "7 thefts", "Feelings hurt"]
+  expect tab.texts(css(".neighbor-okafor q")) == ["I had to climb in the window. At my age!"]
 }
 
 test "the stamp can still be given back from the shelf at night" {

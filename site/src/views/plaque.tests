@@ -1,5 +1,6 @@
 import test_tabs { css, open_tab }
-import ../helpers { pay }
+import ../helpers { open_game, pay }
+import ../rules/sample_games { hoarding_game_at }
 
 with test_tabs
 
@@ -16,4 +17,13 @@ test "setting the tile moves it from the shelf to the mosaic, and off the list o
   expect tab.texts(css(".progress")) == ["1 of 12 pieces"]
   expect tab.texts(css(".needs li")) == ["2 blue, square"] + others
   expect tab.count(css(".tessera:not(.bare)")) > 0
+}
+
+test "a full mosaic asks for the neighbors' things back" {
+  reminder = "Now get the neighbors their things back."
+  tab = open_game(hoarding_game_at(11, 3))
+  pay(tab, 1)
+  expect not tab.is_visible(reminder)
+  tab.click("Set it in the mosaic")
+  expect tab.texts(css(".progress")) == ["12 of 12 pieces"] and tab.is_visible(reminder)
 }

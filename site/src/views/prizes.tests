@@ -1,6 +1,7 @@
 import test_tabs { css, open_tab, wait }
-import ../helpers { open_game }
+import ../helpers { body, open_game }
 import ../rules/players
+import ../rules/sample_games { hoarding_game_on_night }
 
 with test_tabs
 
@@ -10,6 +11,19 @@ test "a slow and thieving game wins only the neighbors' rosette" {
   expect tab.texts(css(".standings li")) == ["Fair missed", "9 thefts", "No hearts lost"]
   expect tab.texts(css(".standings .lost")) == ["Fair missed", "9 thefts"]
   expect tab.texts(css(".awards .lost b")) == ["Ready for the fair", "Mostly honest"]
+}
+
+test "giving everything back on night 13 wins the game, but no rosette" {
+  tab = open_game(hoarding_game_on_night(13))
+  for owner in ["Mrs. Okafor", "Luis", "Mr. Bell"] {
+    for _ in 0..3 {
+      expect tab.texts(css("#main-choice + button")) == ["Give it back to {owner}"]
+      tab.click(css("#main-choice + button"))
+    }
+  }
+
+  expect body(tab).starts_with("It took 13 days and 36 trades. She stole 9 times")
+  expect tab.texts(css(".awards small")) == ["Missed", "Missed", "Missed"]
 }
 
 test "tabbing to a rosette shows its terms" {
