@@ -1,8 +1,8 @@
 // What the buttons beside the window say and do at each stage.
 import ./rules/begging
 import ./rules/food { Food }
-import ./rules/forecast
 import ./rules/game { Game, Move, errands_per_day }
+import ./rules/needs
 import ./words
 
 pub data Choice { label: Text, move: Move }
@@ -53,7 +53,7 @@ pub fn use_for(state: Game, id: Size) -> Choice? {
 
 // Going to bed with the rest of the mosaic on your shelf would cost you a day.
 fn finishing_piece(state: Game) -> Choice? {
-  if not forecast.shelf_would_finish(state) { return none }
+  if not needs.shelf_would_finish(state) { return none }
   id = try state.goods.at(:shelf).first_where(kept => state.allows(:set_piece(kept)))
   use_for(state, id)
 }

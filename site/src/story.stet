@@ -1,11 +1,13 @@
 // Tells what's happening on the sill.
 import ./rules/begging { brood_size }
 import ./rules/favors { Refusal }
-import ./rules/forecast { Verdict }
+import ./rules/forecast
 import ./rules/game { Game }
 import ./rules/haggling { max_nerve, nerve }
 import ./rules/lane { Neighbor }
 import ./rules/looks { Feature, Look }
+import ./rules/mosaic { sort_of }
+import ./rules/needs { Verdict }
 import ./rules/neighbors
 import ./rules/tastes { Tastes, expected_reward, first_guess, taught_worth }
 import ./rules/trades { Trade }
@@ -45,10 +47,10 @@ fn arrival(state: Game, id: Size) -> Passage {
     }
   }
 
-  verdict = forecast.verdict(state, id)
+  verdict = needs.verdict(state, id)
   Passage {
     heading: capitalized(words.a(state.goods.trinkets[id])),
-    body: if verdict == :junk and state.unsold.has(id) and not state.would_give_up(id) {
+    body: if verdict == :spare and state.unsold.has(id) {
       spare(state, id)
     } else {
       "{appraisal(verdict)} {motive(state, id)}"
@@ -56,18 +58,18 @@ fn arrival(state: Game, id: Size) -> Passage {
   }
 }
 
-// You don't need this, but a slot that takes it is empty until you set what's on your shelf.
+// Why she has brought back a spare, and won't give up on it.
 fn spare(state: Game, id: Size) -> Text {
-  gaps = forecast.empty_slots(state).count(slot => slot.takes(state.goods.trinkets[id]))
+  gaps = needs.gaps(state, sort_of(state.goods.trinkets[id]) else panic("a spare is nobody's"))
   yours = if gaps == 1 { "a piece for that slot" } else { "pieces for those slots" }
   "You already have {yours} on your shelf. It’s from her nest, and she won’t give up on this one "
     + "until you’ve set yours. She will take any offer."
 }
 
 table appraisal(verdict: Verdict) -> Str {
-  :piece => "It would fit your mosaic!"
-  :junk  => "It’s no use for the mosaic."
-  :owned => "Oh dear. You’ll have to buy it to give it back."
+  :piece          => "It would fit your mosaic!"
+  :spare or :junk => "It’s no use for the mosaic."
+  :owned          => "Oh dear. You’ll have to buy it to give it back."
 }
 
 fn motive(state: Game, id: Size) -> Text {

@@ -11,7 +11,7 @@ pub spec fn fetcher_of(site: Site) -> Neighbor {
   }
 }
 
-pub spec fn is_junk(state: Game, id: Int) -> Bool {
+pub spec fn is_junk_on_shelf(state: Game, id: Int) -> Bool {
   state.goods.places.get(id) == :shelf
     and state.goods.trinkets[id].kind.owner is none
     and every index, slot in state.pattern.slots() {
@@ -21,7 +21,7 @@ pub spec fn is_junk(state: Game, id: Int) -> Bool {
 
 // How much junk comes before this position in the lane's list.
 pub spec fn junk_before(state: Game, end: Int) -> Int {
-  range_list(0, end).count(id => is_junk(state, id))
+  range_list(0, end).count(id => is_junk_on_shelf(state, id))
 }
 
 pub spec fn gaps_for(state: Game, piece: Int, end: Int) -> Int {

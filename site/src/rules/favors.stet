@@ -1,9 +1,9 @@
 // What a neighbor will fetch for you at night, and how much junk it costs.
-import ./favor_terms {
-  fetcher_of, gaps_for, is_granted, is_junk, is_wanted, junk_before, price_of, rivals_of,
-}
+import ./favor_terms { fetcher_of, is_granted, is_junk_on_shelf, is_wanted, junk_before, price_of }
 import ./game { Game }
 import ./lane { Neighbor }
+import ./mosaic { sort_of }
+import ./needs
 import ./neighbors
 
 pub const base_price = 3
@@ -39,15 +39,14 @@ pub fn price(state: Game, neighbor: Neighbor) -> Int {
 // The junk on your shelf, in the lane's order.
 pub fn junk(state: Game) -> List<Size> {
   claim result.size == junk_before(state, state.goods.trinkets.size)
-  claim every at, id in result { is_junk(state, id) and junk_before(state, id) == at }
+  claim every at, id in result { is_junk_on_shelf(state, id) and junk_before(state, id) == at }
   claim every id in 0..state.goods.trinkets.size {
-    if is_junk(state, id) { result.get(junk_before(state, id)) == id }
+    if is_junk_on_shelf(state, id) { result.get(junk_before(state, id)) == id }
   }
 
   var found = List<Size>()
-  for id, trinket in state.goods.trinkets {
-    is_useless = trinket.kind.owner is none and state.free_slot(id) is none
-    if state.goods.places[id] == :shelf and is_useless { found.push(id) }
+  for id, place in state.goods.places {
+    if place == :shelf and needs.is_junk(state, id) { found.push(id) }
   }
 
   found
@@ -57,9 +56,9 @@ pub fn junk(state: Game) -> List<Size> {
 pub fn payment(state: Game, neighbor: Neighbor) -> List<Size> {
   spec due = price_of(state, neighbor)
   claim result.size == min(due, junk_before(state, state.goods.trinkets.size))
-  claim every at, id in result { is_junk(state, id) and junk_before(state, id) == at }
+  claim every at, id in result { is_junk_on_shelf(state, id) and junk_before(state, id) == at }
   claim every id in 0..state.goods.trinkets.size {
-    result.has(id) == (is_junk(state, id) and junk_before(state, id) < due)
+    result.has(id) == (is_junk_on_shelf(state, id) and junk_before(state, id) < due)
   }
 
   var first = junk(state)
@@ -91,22 +90,7 @@ fn is_needed(state: Game, id: Size) -> Bool {
   proved require state.goods.places.get(id) == :home
   claim result == is_wanted(state, id)
 
-  (stock, slots) = (state.goods, state.pattern.slots())
-  example = slots[state.free_slot(id) else return false]
-  var gaps = 0, in_hand = 0
-  for index, slot in slots {
-    invariant gaps == gaps_for(state, id, index)
-
-    if slot.takes(stock.trinkets[id]) and not stock.places.has(:mosaic(index)) { gaps += 1 }
-  }
-
-  for other, trinket in stock.trinkets {
-    invariant in_hand == rivals_of(state, id, other)
-
-    if stock.places[other] == :shelf and example.takes(trinket) { in_hand += 1 }
-  }
-
-  gaps > in_hand
+  sort_of(state.goods.trinkets[id]) is some(sort) and needs.shortfall(state, sort) > 0
 }
 
 // A reason that you can't mend comes before one that you can.

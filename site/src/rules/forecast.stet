@@ -3,13 +3,10 @@ import ./errands { Errand }
 import ./food { Food, Reward, cheese_value, saucer_limit }
 import ./game { Game }
 import ./looks { Feature }
-import ./mosaic { Slot }
 import ./tastes { Tastes, Worth }
 import ./trades { Trade }
 
 pub data Shift { key feature: Feature, before: Worth, after: Worth }
-
-pub type Verdict = piece | junk | owned
 
 // A saucer for each value that you could put out on this visit, including nothing.
 pub fn possible_saucers(state: Game) -> List<Food> {
@@ -69,35 +66,6 @@ pub fn next_errand(state: Game, saucer: Food) -> Errand? {
     :bargaining(_, _) if saucer.value() == 0 => none
     else => errands.choose(history_with(state, saucer), starting_point(state, saucer).sightings())
   }
-}
-
-// A trinket is a piece only if there's a slot left for it after those that are already in hand.
-pub fn verdict(state: Game, id: Size) -> Verdict {
-  stock = state.goods
-  if stock.trinkets[id].kind.owner is not none { return :owned }
-  slots = state.pattern.slots().filter(slot => slot.takes(stock.trinkets[id]))
-  example = slots.first() else return :junk
-  in_hand = stock.find(place => place.is_yours() or place == :magpie)
-  rivals = in_hand.count(other => other != id and example.takes(stock.trinkets[other]))
-  if rivals < slots.size { :piece } else { :junk }
-}
-
-pub fn empty_slots(state: Game) -> List<Slot> {
-  var empty = List<Slot>()
-  for index, slot in state.pattern.slots() {
-    if not state.goods.places.has(:mosaic(index)) { empty.push(slot) }
-  }
-
-  empty
-}
-
-// Whether your shelf has a piece for every empty slot.
-pub fn shelf_would_finish(state: Game) -> Bool {
-  (empty, shelf) = (empty_slots(state), state.goods.at(:shelf))
-  empty.all(slot => {
-    alike = empty.count(other => other.color == slot.color and other.shape == slot.shape)
-    shelf.count(id => slot.takes(state.goods.trinkets[id])) >= alike
-  })
 }
 
 // Whether this would be her very next errand if you gave it back now.

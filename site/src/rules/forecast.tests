@@ -49,18 +49,6 @@ fn where_she_goes(take state: Game) -> Size? {
   state.stage.subject()
 }
 
-test "what's on the sill is called a piece just when it can be set" (pattern: Pattern, seed: u16) {
-  set_time_limit(120s)
-  var state = Game(pattern, seed)
-  while not state.is_won() {
-    if state.stage is :bargaining(id, _) {
-      expect (verdict(state, id) == :piece) == (state.free_slot(id) is not none)
-    }
-
-    state.play(players.next_move(:miser, state))
-  }
-}
-
 test "there's a possible saucer for just the values that you could put out" {
   var state = first_game()
   state.play(:offer(Food { peanuts: each(1..=6), cheese: each(0, 1) }))

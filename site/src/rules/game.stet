@@ -3,13 +3,16 @@ import json { Json }
 import ./begging { Beggars, Softness }
 import ./counting
 import ./errands { Errand, Sighting }
-import ./favor_terms { fetcher_of, is_granted, is_junk, junk_before, price_of, times_stolen }
+import ./favor_terms {
+  fetcher_of, is_granted, is_junk_on_shelf, junk_before, price_of, times_stolen,
+}
 import ./favors
 import ./food { Food, Reward, saucer_limit }
 import ./goods { Favor, Goods }
 import ./haggling
 import ./lane { Neighbor, nest_effort }
 import ./mosaic { Pattern }
+import ./needs
 import ./neighbors { Goodwill }
 import ./outlook { effort_for, has_something_to_fetch, is_best_errand }
 import ./scatter { scatter }
@@ -232,7 +235,8 @@ pub fn Game.play(edit self, move: Move) {
   claim if move is :ask_favor(piece) and is_favor {
     neighbor = fetcher_of(@goods.trinkets[piece].site)
     every id in 0..@goods.places.size {
-      is_paid = is_junk(old self, id) and junk_before(old self, id) < price_of(old self, neighbor)
+      is_paid =
+        is_junk_on_shelf(old self, id) and junk_before(old self, id) < price_of(old self, neighbor)
       @goods.places[id]
         == if id == piece {
           :shelf
@@ -296,7 +300,7 @@ pub fn Game.play(edit self, move: Move) {
   // pays for a favor.
   claim every id in 0..@goods.places.size {
     if old @goods.places[id].is_yours() and move != :set_piece(id) and move != :give_back(id) {
-      @goods.places[id] == old @goods.places[id] or (is_favor and is_junk(old self, id))
+      @goods.places[id] == old @goods.places[id] or (is_favor and is_junk_on_shelf(old self, id))
     }
   }
 
@@ -522,7 +526,7 @@ pub fn Game.would_give_up(self, id: Size) -> Bool {
   require id < @goods.trinkets.size
   claim result == @is_hopeless(id)
 
-  @unsold.has(id) and @goods.trinkets[id].kind.owner is none and @free_slot(id) is none
+  @unsold.has(id) and needs.is_junk(self, id)
 }
 
 // The first empty slot of the mosaic that this trinket would fit.

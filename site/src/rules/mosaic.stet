@@ -9,6 +9,20 @@ pub Pattern is Json
 // The position is measured from the middle of the plaque, and the turn is clockwise, in degrees.
 pub data Slot { color: Color, shape: Shape, x: Int, y: Int, turn: Int = 0 }
 
+// Pieces of the same sort go in the same slots.
+pub data Sort { color: Color, shape: Shape }
+
+pub fn Slot.sort(self) -> Sort { Sort { color: @color, shape: @shape } }
+
+// What a neighbor owns is no sort of piece.
+pub fn sort_of(trinket: Trinket) -> Sort? {
+  if trinket.kind.owner is none {
+    Sort { color: trinket.color, shape: trinket.kind.shape }
+  } else {
+    none
+  }
+}
+
 // Nothing that belongs to a neighbor fits, however well it would suit.
 pub fn Slot.takes(self, trinket: Trinket) -> Bool {
   claim if trinket.kind.owner is none {
@@ -26,6 +40,16 @@ pub fn Pattern.slots(self) -> [Slot] {
     :sailboat => sailboat
     :dragonfly => dragonfly
   }
+}
+
+// Each sort of piece that it takes, in the order of its slots.
+pub fn Pattern.sorts(self) -> List<Sort> {
+  var sorts = List<Sort>()
+  for slot in @slots() {
+    if not sorts.has(slot.sort()) { sorts.push(slot.sort()) }
+  }
+
+  sorts
 }
 
 // Each pattern starts with a blue square, for the tile that begins the story.

@@ -1,9 +1,9 @@
 // Automatic players. They show that a game can be won, and that how you pay makes a difference.
 import json
 import ./food { Food, cheese_value, saucer_limit }
-import ./forecast
 import ./game { Game, Move }
 import ./mosaic { Pattern }
+import ./needs
 
 // A miser pays one peanut for everything, and a spendthrift pays four. A teacher pays well only for
 // the colors that the mosaic still needs.
@@ -50,7 +50,7 @@ pub fn play_until_night(edit state: Game, night: Int, kept: Size? = none) {
   }
 }
 
-// A miser who waves off junk, and sets or gives back everything else at once.
+// A miser who waves off junk and spares, and sets or gives back everything else at once.
 pub fn choosy_move(state: Game) -> Move {
   for id in state.goods.at(:shelf) {
     for move in [Move.set_piece(id), :give_back(id)] {
@@ -58,8 +58,8 @@ pub fn choosy_move(state: Game) -> Move {
     }
   }
 
-  if state.stage is :bargaining(id, _) and forecast.verdict(state, id) == :junk { return :wave_off }
-  next_turn(:miser, state)
+  is_unwanted = state.stage is :bargaining(id, _) and needs.verdict(state, id) is :spare | :junk
+  if is_unwanted { :wave_off } else { next_turn(:miser, state) }
 }
 
 // A miser who sets each piece at once, and gives nothing back.

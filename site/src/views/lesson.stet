@@ -1,7 +1,8 @@
 // What the trade in hand teaches her, and what she'll fetch because of it.
 import ../art/trinket_art { Swatch, Thumbnail }
 import ../rules/food { Food }
-import ../rules/forecast { Shift, Verdict }
+import ../rules/forecast { Shift }
+import ../rules/needs { Verdict }
 import ../session
 import ../words
 
@@ -47,7 +48,7 @@ view Plan(saucer: Food) {
         </small>
         <strong>{words.a(trinket)}</strong>
       </p>
-      <VerdictBadge verdict={forecast.verdict(planned_from, errand.trinket)}/>
+      <VerdictBadge verdict={needs.verdict(planned_from, errand.trinket)}/>
     </div>
   } else if @would_leave {
     <small class="plan">"That’s too low. She’ll leave, with nothing else to fetch just now."</small>
@@ -73,10 +74,11 @@ view Change(shift: Shift) {
   </li>
 }
 
+// A spare isn't worth teaching her to fetch, so it's marked as junk is.
 pub view VerdictBadge(verdict: Verdict) {
   match verdict {
     :piece => <span class="badge success">"Fits"</span>
-    :junk => <span class="badge">"Junk"</span>
+    :spare | :junk => <span class="badge">"Junk"</span>
     :owned => <span class="badge danger">"A neighbor’s"</span>
   }
 }

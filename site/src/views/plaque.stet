@@ -1,7 +1,7 @@
 // Your mosaic, and the pieces that it still needs.
 import ../art/mosaic_art { Picture }
 import ../art/trinket_art { Blank }
-import ../rules/looks { Color, Shape }
+import ../rules/needs
 import ../session
 
 pub view Plaque() {
@@ -28,26 +28,16 @@ pub view Mosaic() {
   <Picture pattern={session.now.pattern} pieces={@pieces}/>
 }
 
-fn count_needs() -> Map<(Color, Shape), Int> {
-  var needs = Map<(Color, Shape), Int>()
-  for index, slot in session.now.pattern.slots() {
-    if not session.now.goods.places.has(:mosaic(index)) {
-      needs.get_or_insert((slot.color, slot.shape), 0) += 1
-    }
-  }
-
-  needs
-}
-
 view Needs() {
   <ul class="needs" aria-label="Still needed">
-    for need, count in count_needs() {
-      (color, shape) = need
+    for sort in session.now.pattern.sorts() key (sort.color, sort.shape) {
+      count = needs.gaps(session.now, sort)
+      if count == 0 { continue }
       <li>
         <svg class="thumbnail" viewBox="-14 -14 28 28" aria-hidden="true">
-          <Blank color={color} shape={shape}/>
+          <Blank color={sort.color} shape={sort.shape}/>
         </svg>
-        "{count} {color.name}, {shape.name}"
+        "{count} {sort.color.name}, {sort.shape.name}"
       </li>
     }
   </ul>

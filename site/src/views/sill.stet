@@ -3,8 +3,8 @@ import ../art/birds
 import ../art/food_art { Cheese, Peanut }
 import ../art/layout { Point }
 import ../art/trinket_art { Drawing }
-import ../rules/forecast
 import ../rules/game { Game }
+import ../rules/needs { Verdict }
 import ../session
 
 // Where she is, or is heading. The style sheet slides her from one pose to the next.
@@ -59,6 +59,12 @@ pub view Magpie() {
   </g>
 }
 
+table route_class(verdict: Verdict) -> Literal {
+  :piece          => "to-piece"
+  :spare or :junk => "to-junk"
+  :owned          => "to-owned"
+}
+
 // A dotted line from the magpie to the next thing that she has her eye on.
 pub view Route() {
   errand = session.plan else return
@@ -66,7 +72,7 @@ pub view Route() {
   (from_x, from_y) = (F64(pose.at.x) - 40.0 * pose.size, F64(pose.at.y) - 130.0 * pose.size)
   to = layout.destination(session.planned_from.goods, errand.trinket)
 
-  <g class="route to-{forecast.verdict(session.planned_from, errand.trinket).name}">
+  <g class="route {route_class(needs.verdict(session.planned_from, errand.trinket))}">
     <path d="M{from_x} {from_y}C{from_x} {from_y - 90.0} {to.x} {to.y - 110} {to.x} {to.y - 25}"/>
     <circle cx={to.x} cy={to.y} r="24"/>
   </g>

@@ -5,8 +5,8 @@ import ../helpers {
   await_visit, drawn_widths, in_chimes, notebook_rows, open_on_drawn_device, open_phone, pay,
   reload_with, store_game,
 }
-import ../rules/forecast
 import ../rules/game { with_all_junk }
+import ../rules/needs
 import ../rules/players
 import ../rules/sample_games { drawn_offer, first_game, first_game_on_night }
 
@@ -60,7 +60,7 @@ test "the two longest choices fit side by side at 320 wide" {
   last_night = players.play_until(
     first_game(),
     state => players.next_turn(:miser, state),
-    state => state.stage is :night(_) and forecast.shelf_would_finish(state),
+    state => state.stage is :night(_) and needs.shelf_would_finish(state),
   )
 
   tab = open_phone(320, 700)
