@@ -25,10 +25,7 @@ pub live now: Game = @saved.value
 // The offer that you're putting together. The food stays in the pantry until she accepts it.
 pub var saucer = Food {}
 
-pub live plan = forecast.next_errand(@now, @saucer)
-
-// If your offer would send her away, her plan is made with the trinket in her nest, and not yours.
-pub live planned_from = forecast.starting_point(@now, @saucer)
+pub live plan = forecast.plan(@now, @saucer)
 
 fn hear_other_tab() {
   news.note_change()

@@ -1,7 +1,7 @@
 // Where things are in the view from the window.
-import ../rules/goods { Goods }
 import ../rules/lane { Neighbor, Site }
 import ../rules/scatter { spots_per_site }
+import ../rules/trinkets { Place }
 
 pub const width = 1000
 pub const height = 660
@@ -35,8 +35,8 @@ pub table chime(neighbor: Neighbor) -> (Point, Int) {
 }
 
 // Where she has to fly to fetch this trinket.
-pub fn destination(stock: Goods, id: Size) -> Point {
-  if stock.places[id] is :nest(_) { nest } else { spot(id, stock.trinkets[id].site) }
+pub fn destination(id: Size, site: Site, place: Place) -> Point {
+  if place is :nest(_) { nest } else { spot(id, site) }
 }
 
 pub fn Point.translation(self) -> Text { "translate({@x} {@y})" }

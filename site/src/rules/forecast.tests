@@ -12,11 +12,11 @@ test "if she accepts an offer, she learns and does what was forecast" (
   while state.day < 5 and not state.is_won() {
     move = players.next_move(player, state)
     saucer = if move is :offer(payment) { payment } else { Food {} }
-    (shifts, errand) = (lesson(state, saucer), next_errand(state, saucer))
+    (shifts, planned) = (lesson(state, saucer), plan(state, saucer))
     state.play(move)
     if move is :offer(_) and state.stage is :traded(_) {
       expect lesson(state, Food {}) == shifts
-      expect where_she_goes(state) == errand?.trinket
+      expect where_she_goes(state) == planned.target?.trinket
     }
   }
 }
@@ -33,10 +33,12 @@ test "she leaves just when that was forecast, learns nothing, and goes where was
       var tried = state
       tried.play(:offer(saucer))
       has_left = tried.goods.at(:nest(state.day)).size > state.goods.at(:nest(state.day)).size
-      expect would_leave(state, saucer) == has_left
+      planned = plan(state, saucer)
+      expect (planned.premise == :she_leaves) == has_left
       if has_left {
         expect lesson(state, saucer).all(shift => shift.after == shift.before)
-        expect where_she_goes(tried) == next_errand(state, saucer)?.trinket
+        expect where_she_goes(tried) == planned.target?.trinket
+        expect plan(tried, Food {}).target == planned.target
       }
     }
 

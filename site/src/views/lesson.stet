@@ -1,15 +1,16 @@
 // What the trade in hand teaches her, and what she'll fetch because of it.
 import ../art/trinket_art { Swatch, Thumbnail }
-import ../rules/food { Food }
-import ../rules/forecast { Shift }
+import ../rules/forecast { Plan, Shift }
 import ../rules/needs { Verdict }
 import ../session
 import ../words
 
 pub view Lesson() {
   live shifts = forecast.lesson(session.now, session.saucer)
+  live possible_plans =
+    forecast.possible_saucers(session.now).map(saucer => forecast.plan(session.now, saucer))
 
-  if @shifts.is_empty() and session.plan is none { return }
+  if @shifts.is_empty() and session.plan.target is none { return }
   <div class="lesson">
     if not @shifts.is_empty() {
       <ul aria-label="What she thinks these are worth">
@@ -19,40 +20,34 @@ pub view Lesson() {
     // The plan for every offer lies unseen under this one. That keeps room for the tallest, so the
     // buttons below stay still as the saucer changes.
     <div class="plans">
-      <div><Plan saucer={session.saucer}/></div>
-      for saucer in forecast.possible_saucers(session.now) key saucer.value() {
-        <div class="unseen"><Plan saucer={saucer}/></div>
+      <div><Caption plan={session.plan}/></div>
+      for index, plan in @possible_plans key index {
+        <div class="unseen"><Caption plan={plan}/></div>
       }
     </div>
   </div>
 }
 
-view Plan(saucer: Food) {
-  live is_bargaining = session.now.stage is :bargaining(_, _)
-  live would_leave = forecast.would_leave(session.now, saucer)
-
-  if forecast.next_errand(session.now, saucer) is some(errand) {
-    trinket = session.now.goods.trinkets[errand.trinket]
-    planned_from = forecast.starting_point(session.now, saucer)
+view Caption(plan: Plan) {
+  if plan.target is some(target) {
+    trinket = session.now.goods.trinkets[target.trinket]
     <div class="plan">
       <Thumbnail trinket={trinket}/>
       <p>
         <small>
-          if @would_leave {
-            "That’s too low. She’ll leave, and then go after"
-          } else if @is_bargaining {
-            "If she accepts, she’ll go after"
-          } else {
-            "Next, she’ll go after"
+          match plan.premise {
+            :she_leaves => "That’s too low. She’ll leave, and then go after"
+            :she_accepts => "If she accepts, she’ll go after"
+            else => "Next, she’ll go after"
           }
         </small>
         <strong>{words.a(trinket)}</strong>
       </p>
-      <VerdictBadge verdict={needs.verdict(planned_from, errand.trinket)}/>
+      <VerdictBadge verdict={target.verdict}/>
     </div>
-  } else if @would_leave {
+  } else if plan.premise == :she_leaves {
     <small class="plan">"That’s too low. She’ll leave, with nothing else to fetch just now."</small>
-  } else if saucer.value() > 0 or not @is_bargaining {
+  } else if plan.premise != :no_offer_yet {
     <small class="plan">"There’s nothing else for her to fetch just now."</small>
   } else {
     <small class="plan">

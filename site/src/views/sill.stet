@@ -15,7 +15,9 @@ type Manner = flying | waiting | sulking | eating | roosting
 fn pose_of(state: Game) -> Pose {
   if state.is_won() { return on_sill(:waiting) }
   match state.stage {
-    :flying_out(id) => hovering_by(layout.destination(state.goods, id))
+    :flying_out(id) => {
+      hovering_by(layout.destination(id, state.goods.trinkets[id].site, state.goods.places[id]))
+    }
     :flying_back(id) => {
       from = layout.spot(id, state.goods.trinkets[id].site)
       Pose { ..on_sill(:flying), faces_right: from.x < layout.perch.x }
@@ -67,12 +69,13 @@ table route_class(verdict: Verdict) -> Literal {
 
 // A dotted line from the magpie to the next thing that she has her eye on.
 pub view Route() {
-  errand = session.plan else return
+  target = session.plan.target else return
   pose = pose_of(session.now)
   (from_x, from_y) = (F64(pose.at.x) - 40.0 * pose.size, F64(pose.at.y) - 130.0 * pose.size)
-  to = layout.destination(session.planned_from.goods, errand.trinket)
+  site = session.now.goods.trinkets[target.trinket].site
+  to = layout.destination(target.trinket, site, target.place)
 
-  <g class="route {route_class(needs.verdict(session.planned_from, errand.trinket))}">
+  <g class="route {route_class(target.verdict)}">
     <path d="M{from_x} {from_y}C{from_x} {from_y - 90.0} {to.x} {to.y - 110} {to.x} {to.y - 25}"/>
     <circle cx={to.x} cy={to.y} r="24"/>
   </g>
