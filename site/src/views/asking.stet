@@ -1,6 +1,7 @@
 // The part of a neighbor's card where you ask for a favor.
 import widgets/dialog
 import ../art/trinket_art { Thumbnail }
+import ../clicks
 import ../rules/favors
 import ../rules/lane { Neighbor }
 import ../session
@@ -48,7 +49,7 @@ view Agreement(neighbor: Neighbor, piece: Size, on.close) {
 
   fn agree(event: PointerEvent) {
     // The second half of the double click that opened this would agree to what you hadn't seen.
-    if event.click_count > 1 { return }
+    if clicks.is_repeat(event) { return }
     session.play(:ask_favor(piece))
     on.close()
     Window.focus("shelved-{piece}")

@@ -2,13 +2,12 @@
 import icons { Icon }
 import ../art/food_art { Cheese, Peanut }
 import ../choices { Choice }
+import ../clicks
 import ../rules/food { Food }
 import ../session
 import ../story
 import ./lesson { Lesson }
 import ./prizes { Awards }
-
-const double_click_ms = 300.0
 
 pub view Counter(on.restart) {
   live passage = story.tell(session.now)
@@ -21,7 +20,12 @@ pub view Counter(on.restart) {
     if session.now.is_won() {
       <Awards/>
       <div class="buttons">
-        <button class="primary" autofocus on.click={if event.click_count < 2 { on.restart() }}>
+        // A double click on the winning move would otherwise cover the ending with a dialog.
+        <button
+          class="primary"
+          autofocus
+          on.click={if not clicks.is_repeat(event) { on.restart() }}
+        >
           "Start another mosaic"
         </button>
       </div>
@@ -83,10 +87,9 @@ view Buttons() {
   live main = choices.main_choice(session.now, session.saucer)
   live is_ready = @main is some(choice) and session.now.allows(choice.move)
 
-  // The buttons change as soon as they're pressed, so the second half of a double click would make
-  // a choice that you hadn't seen.
   fn press(choice: Choice?, event: PointerEvent) {
-    if event.click_count > 1 and event.time_stamp - @last_press_ms < double_click_ms { return }
+    // Each press gives these buttons their next choice, which a double click would make unseen.
+    if clicks.is_quick_repeat(event, @last_press_ms) { return }
     @last_press_ms = event.time_stamp
     if choice is some(chosen) { session.play(chosen.move) }
     Window.focus("main-choice")

@@ -1,6 +1,7 @@
 // What you've traded for, and haven't yet set or given back.
 import ../art/trinket_art { Thumbnail }
 import ../choices
+import ../clicks
 import ../session
 import ../words
 
@@ -21,12 +22,13 @@ view Item(id: Size) {
   name = words.capitalized(trinket.title())
 
   if choices.use_for(session.now, id) is some(choice) {
+    // The next thing on the shelf slides into this one's place, so a double click would use both.
     <button
       id="shelved-{id}"
       class="item"
       aria-label="{name}: {choice.label}"
       data-tip="{name}: {choice.label}"
-      on.click={if event.click_count < 2 { session.play(choice.move) }}
+      on.click={if not clicks.is_repeat(event) { session.play(choice.move) }}
     >
       <Thumbnail trinket={trinket}/>
       if choice.move is :set_piece(_) { "Set it" } else { "Give it back" }
