@@ -10,34 +10,38 @@ const pause = 50ms
 // Even on an overloaded machine, Chromium delivers what it holds by the end of the second pause.
 const pauses_to_catch_up = 4
 
+// A pause that takes this long is late, and the tab may have stalled in it.
+const first_patience = 200ms
+
 const check_interval = 200ms
 const trusted_for = 500ms
 
+// How many of other tabs' saves this one has heard of.
+var change_count = 0
+
+// When the tab was last known to be up to date, and what that count was then.
 var up_to_date_at = Clock.monotonic()
-var changes_heard = 0
+var count_when_up_to_date = 0
 
-// How many of those changes had been heard when the tab was last known to be up to date.
-var changes_seen = 0
-
-pub fn note_change() { @changes_heard += 1 }
+pub fn note_change() { @change_count += 1 }
 
 pub fn is_recent() -> Bool { Clock.monotonic() - @up_to_date_at < trusted_for }
 
 fn mark_up_to_date() {
   @up_to_date_at = Clock.monotonic()
-  @changes_seen = @changes_heard
+  @count_when_up_to_date = @change_count
 }
 
 // Waits for a run of pauses with no stall and no news in it. One long pause wouldn't do, since a
 // slow frame can fill it, and leave the browser no turn in which to deliver anything.
 pub fn catch_up(at_least: Duration = 0s) {
   end = Clock.monotonic() + at_least
-  var quiet_pauses = 0, patience = 200ms
+  var quiet_pauses = 0, patience = first_patience
   while quiet_pauses < pauses_to_catch_up or Clock.monotonic() < end {
-    (began, heard) = (Clock.monotonic(), @changes_heard)
+    (began, count_before) = (Clock.monotonic(), @change_count)
     await sleep(pause)
     is_late = Clock.monotonic() - began >= patience
-    quiet_pauses = if is_late or @changes_heard != heard { 0 } else { quiet_pauses + 1 }
+    quiet_pauses = if is_late or @change_count != count_before { 0 } else { quiet_pauses + 1 }
 
     // In a hidden tab or on a slow device every timer is late, and the wait still has to end.
     if is_late { patience = patience * 2 }
@@ -49,9 +53,9 @@ pub fn catch_up(at_least: Duration = 0s) {
 // If the tab has been away, this catches up, and says whether another tab saved meanwhile.
 pub fn has_missed_any() -> Bool {
   if is_recent() { return false }
-  seen = @changes_seen
+  count_before = @count_when_up_to_date
   await catch_up()
-  @changes_heard != seen
+  @change_count != count_before
 }
 
 // This lets your choices take effect at once, unless the tab has been away.

@@ -34,7 +34,10 @@ fn hear_other_tab() {
 
 // If this tab has missed another's moves, your choice was about something else, and is dropped.
 fn was_behind() -> Bool {
+  // A tab that has been away may have an old copy of storage, and only waiting for news shows that.
   if await news.has_missed_any() { return true }
+
+  // Even in a tab that has been running, the copy may have a save that the page hasn't yet shown.
   shown = @now
   @saved.read_again()
   @now != shown
@@ -74,6 +77,10 @@ pub fn take_back(morsel: Food) {
 }
 
 // The magpie makes her own moves, each after the time that it takes to fly there.
+//
+// This doesn't ask `was_behind`, since nobody chose the move, and dropping it could leave her in
+// the air. The tab catches up during the flight instead. The move is then played on the newest
+// save, where it does nothing unless she's on the same leg of an errand.
 task fly {
   restart on @now.stage
 
