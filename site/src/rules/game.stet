@@ -191,19 +191,138 @@ pub spec fn Game.is_hopeless(self, id: Int) -> Bool {
 }
 
 // A move that isn't allowed changes nothing, so a second click or a second tab can do no harm.
+//
+// Its claims are grouped under the names that README.md uses in "What is proved".
 pub fn Game.play(edit self, move: Move) {
   spec is_favor = move is :ask_favor(piece) and is_granted(old self, piece)
 
-  claim if not (old self).allows(move) { identical(self, old self) }
+  // ---- Any move ----
 
-  // These five add to the thefts, the days and the food, which only a forged save could overflow.
-  claim never panics except [Game.pick_up, Game.sleep, Game.sightings, Food.plus, Goods.stock]
+  claim if not (old self).allows(move) { identical(self, old self) }
 
   // A game that's won stays as it is.
   claim if (old self).is_won() { identical(self, old self) }
 
-  // Only an offer can teach her anything.
-  claim if move is not :offer(_) { @goods.trades == old @goods.trades }
+  // These five add to the thefts, the days and the food, which only a forged save could overflow.
+  claim never panics except [Game.pick_up, Game.sleep, Game.sightings, Food.plus, Goods.stock]
+
+  // ---- Places ----
+
+  // A trinket leaves its spot only when she picks it up or a neighbor fetches it for you, and
+  // returns only when you give it back.
+  claim every id in 0..@goods.places.size {
+    if old @goods.places[id] == :home {
+      @goods.places[id] == :home
+        or (move == :pick_up and @stage == :flying_back(id))
+        or (is_favor and move == :ask_favor(id))
+    } else {
+      @goods.places[id] != :home or move == :give_back(id)
+    }
+  }
+
+  // What she doesn't sell goes to her nest that day, unless you wave her off and she gives up on
+  // it. It stays in her nest until she picks it up.
+  claim every id in 0..@goods.places.size {
+    match old @goods.places[id] {
+      :magpie => @goods.places[id] is :magpie | :shelf
+        or @goods.places[id] == :nest(@day)
+        or (move == :wave_off and (old self).is_hopeless(id))
+      :nest(_) => @goods.places[id] == old @goods.places[id] or @stage == :flying_back(id)
+      else => true
+    }
+  }
+
+  // What she holds is listed as unsold just if she picked it up from her nest.
+  claim if @stage.held() is some(id) {
+    @unsold.has(id)
+      == if old @stage.held() == id {
+        old @unsold.has(id)
+      } else {
+        old @goods.places[id] is :nest(_)
+      }
+  }
+
+  // Only a bargain that this offer closes, or a favor, makes a trinket yours.
+  claim every id in 0..@goods.places.size {
+    is_bought = move is :offer(_) and old @stage.held() == id and @stage == :traded(id)
+    is_fetched = is_favor and move == :ask_favor(id)
+    (is_bought or is_fetched)
+      == (@goods.places[id].is_yours() and not old @goods.places[id].is_yours())
+  }
+
+  // Nothing leaves the mosaic, and nothing leaves the shelf unless you move it, or it's junk that
+  // pays for a favor.
+  claim every id in 0..@goods.places.size {
+    if old @goods.places[id].is_yours() and move != :set_piece(id) and move != :give_back(id) {
+      @goods.places[id] == old @goods.places[id] or (is_favor and is_junk_on_shelf(old self, id))
+    }
+  }
+
+  // Giving back something from the shelf puts it in its spot, if a neighbor owns it.
+  claim if move is :give_back(id)
+      and old @goods.places.get(id) == :shelf
+      and not (old self).is_won() {
+    @goods.places[id] == if @goods.trinkets[id].kind.owner is none { :shelf } else { :home }
+  }
+
+  // Setting something from the shelf puts it in the mosaic, if an empty slot takes it.
+  claim if move is :set_piece(id)
+      and old @goods.places.get(id) == :shelf
+      and not (old self).is_won() {
+    has_room = any index, slot in @pattern.slots() {
+      slot.takes(@goods.trinkets[id]) and not (old @goods.places).has(:mosaic(index))
+    }
+
+    if has_room { @goods.places[id] is :mosaic(_) } else { @goods.places[id] == :shelf }
+  }
+
+  // So neither is ever allowed and then left undone.
+  claim if move is :give_back(id) | :set_piece(id) and (old self).allows(move) {
+    old @goods.places[id] == :shelf and @goods.places[id] != :shelf
+  }
+
+  // ---- Errands ----
+
+  // An errand starts only when you carry on or sleep.
+  claim if @stage is :flying_out(_) and @stage != old @stage { (old self).frees_her(move) }
+
+  // She then sets off just if she has something to fetch, and one of the day's three errands left.
+  // A hungry brood has cost her the first.
+  claim if (old self).frees_her(move) {
+    spent = if old @stage is :night(is_brood_hungry) {
+      Int(is_brood_hungry)
+    } else {
+      old @errands_today
+    }
+
+    if spent < 3 and has_something_to_fetch(self, @day) {
+      @stage is :flying_out(_) and @errands_today == spent + 1
+    } else {
+      @stage is :begging(_) | :night(_)
+    }
+  } else {
+    @errands_today == old @errands_today
+  }
+
+  // She picks up the trinket that she flew for, and lands with it. No other move diverts her.
+  claim if not (old self).is_won() {
+    match old @stage {
+      :flying_out(id) => @stage == if move == :pick_up { :flying_back(id) } else { old @stage }
+      :flying_back(id) => @stage == if move == :land { :bargaining(id, none) } else { old @stage }
+      else => true
+    }
+  }
+
+  // Only a night's sleep brings the next day.
+  claim @day == old @day + Int(move == :sleep and (old self).frees_her(move))
+
+  // Only its return makes an owner watch a thing more closely.
+  claim every id in 0..@goods.places.size {
+    is_returned = old @goods.places[id] != :home and @goods.places[id] == :home
+    @goodwill.times_returned(id) == old @goodwill.times_returned(id) + Int(is_returned)
+  }
+
+  // ---- Offers ----
 
   // An offer moves both the trinket and the food, or it moves neither.
   claim if move is :offer(payment) and old @stage is :bargaining(id, _) {
@@ -220,6 +339,55 @@ pub fn Game.play(edit self, move: Move) {
         and @goods.trades == old @goods.trades
     }
   }
+
+  // An offer that meets her price always makes a trade.
+  claim if move is :offer(payment) and old @stage is :bargaining(id, _) {
+    if not (old self).is_won()
+        and (old self).can_serve(payment)
+        and payment.value() >= (old self).asking_price(id) {
+      @stage == :traded(id)
+    }
+  }
+
+  // She holds out against a first offer below her price, and then comes down by just a peanut.
+  claim if move is :offer(payment)
+      and old @stage is :bargaining(id, refused)
+      and (old self).allows(move) {
+    price = (old self).asking_price(id)
+    if refused is none {
+      if payment.value() < price { @stage is :bargaining(_, some(_)) }
+    } else {
+      @stage == if payment.value() < price - 1 { :flown_off(id) } else { :traded(id) }
+    }
+  }
+
+  // Any offer buys what she has brought back from her nest.
+  claim if move is :offer(_) and old @stage is :bargaining(id, _) and (old self).allows(move) {
+    if old @unsold.has(id) { @stage == :traded(id) }
+  }
+
+  // Only an offer can teach her anything.
+  claim if move is not :offer(_) { @goods.trades == old @goods.trades }
+
+  // She remembers a new trade just when a new deal is announced.
+  claim (@goods.trades != old @goods.trades) == (@stage is :traded(_) and @stage != old @stage)
+
+  // ---- Food ----
+
+  // Only an offer or the youngsters' meal takes anything from the pantry.
+  claim if move is not :offer(_) | :feed { @goods.pantry.covers(old @goods.pantry) }
+
+  // The youngsters eat a peanut each, or else one piece of cheese between them.
+  claim if move == :feed and old @stage is :begging(count) and (old self).allows(move) {
+    peanuts = old @goods.pantry.peanuts - @goods.pantry.peanuts
+    cheese = old @goods.pantry.cheese - @goods.pantry.cheese
+    (peanuts == count and cheese == 0) or (peanuts == 0 and cheese == 1)
+  }
+
+  // However things stand, each morning brings a peanut for each of her three errands.
+  claim if @day != old @day { @goods.pantry.peanuts >= old @goods.pantry.peanuts + 3 }
+
+  // ---- Favors ----
 
   // A favor that its rules don't allow changes nothing.
   claim if move is :ask_favor(_) and not is_favor { identical(self, old self) }
@@ -263,97 +431,7 @@ pub fn Game.play(edit self, move: Move) {
       and @goods.trades == old @goods.trades
   }
 
-  // Each theft adds one to the count that its owner's price is made from. Nothing else changes it.
-  claim every id, trinket in @goods.trinkets {
-    is_taken = old @goods.places[id] == :home and @goods.places[id] != :home
-    trinket.kind.owner is none
-      or times_stolen(self, id) == times_stolen(old self, id) + Int(is_taken)
-  }
-
-  // Only a bargain that this offer closes, or a favor, makes a trinket yours.
-  claim every id in 0..@goods.places.size {
-    is_bought = move is :offer(_) and old @stage.held() == id and @stage == :traded(id)
-    is_fetched = is_favor and move == :ask_favor(id)
-    (is_bought or is_fetched)
-      == (@goods.places[id].is_yours() and not old @goods.places[id].is_yours())
-  }
-
-  // She remembers a new trade just when a new deal is announced.
-  claim (@goods.trades != old @goods.trades) == (@stage is :traded(_) and @stage != old @stage)
-
-  // Only an offer or the youngsters' meal takes anything from the pantry.
-  claim if move is not :offer(_) | :feed { @goods.pantry.covers(old @goods.pantry) }
-
-  // A trinket leaves its spot only when she picks it up or a neighbor fetches it for you, and
-  // returns only when you give it back.
-  claim every id in 0..@goods.places.size {
-    if old @goods.places[id] == :home {
-      @goods.places[id] == :home
-        or (move == :pick_up and @stage == :flying_back(id))
-        or (is_favor and move == :ask_favor(id))
-    } else {
-      @goods.places[id] != :home or move == :give_back(id)
-    }
-  }
-
-  // Nothing leaves the mosaic, and nothing leaves the shelf unless you move it, or it's junk that
-  // pays for a favor.
-  claim every id in 0..@goods.places.size {
-    if old @goods.places[id].is_yours() and move != :set_piece(id) and move != :give_back(id) {
-      @goods.places[id] == old @goods.places[id] or (is_favor and is_junk_on_shelf(old self, id))
-    }
-  }
-
-  // Giving back something from the shelf puts it in its spot, if a neighbor owns it.
-  claim if move is :give_back(id)
-      and old @goods.places.get(id) == :shelf
-      and not (old self).is_won() {
-    @goods.places[id] == if @goods.trinkets[id].kind.owner is none { :shelf } else { :home }
-  }
-
-  // Setting something from the shelf puts it in the mosaic, if an empty slot takes it.
-  claim if move is :set_piece(id)
-      and old @goods.places.get(id) == :shelf
-      and not (old self).is_won() {
-    has_room = any index, slot in @pattern.slots() {
-      slot.takes(@goods.trinkets[id]) and not (old @goods.places).has(:mosaic(index))
-    }
-
-    if has_room { @goods.places[id] is :mosaic(_) } else { @goods.places[id] == :shelf }
-  }
-
-  // So neither is ever allowed and then left undone.
-  claim if move is :give_back(id) | :set_piece(id) and (old self).allows(move) {
-    old @goods.places[id] == :shelf and @goods.places[id] != :shelf
-  }
-
-  // Only its return makes an owner watch a thing more closely.
-  claim every id in 0..@goods.places.size {
-    is_returned = old @goods.places[id] != :home and @goods.places[id] == :home
-    @goodwill.times_returned(id) == old @goodwill.times_returned(id) + Int(is_returned)
-  }
-
-  // What she doesn't sell goes to her nest that day, unless you wave her off and she gives up on
-  // it. It stays in her nest until she picks it up.
-  claim every id in 0..@goods.places.size {
-    match old @goods.places[id] {
-      :magpie => @goods.places[id] is :magpie | :shelf
-        or @goods.places[id] == :nest(@day)
-        or (move == :wave_off and (old self).is_hopeless(id))
-      :nest(_) => @goods.places[id] == old @goods.places[id] or @stage == :flying_back(id)
-      else => true
-    }
-  }
-
-  // What she holds is listed as unsold just if she picked it up from her nest.
-  claim if @stage.held() is some(id) {
-    @unsold.has(id)
-      == if old @stage.held() == id {
-        old @unsold.has(id)
-      } else {
-        old @goods.places[id] is :nest(_)
-      }
-  }
+  // ---- Waving off ----
 
   // Waving her off sends what she has given up on to its neighbor's chime, and anything else to her
   // nest. No other trinket moves.
@@ -390,41 +468,7 @@ pub fn Game.play(edit self, move: Move) {
     }
   }
 
-  // Any offer buys what she has brought back from her nest.
-  claim if move is :offer(_) and old @stage is :bargaining(id, _) and (old self).allows(move) {
-    if old @unsold.has(id) { @stage == :traded(id) }
-  }
-
-  // An offer that meets her price always makes a trade.
-  claim if move is :offer(payment) and old @stage is :bargaining(id, _) {
-    if not (old self).is_won()
-        and (old self).can_serve(payment)
-        and payment.value() >= (old self).asking_price(id) {
-      @stage == :traded(id)
-    }
-  }
-
-  // She holds out against a first offer below her price, and then comes down by just a peanut.
-  claim if move is :offer(payment)
-      and old @stage is :bargaining(id, refused)
-      and (old self).allows(move) {
-    price = (old self).asking_price(id)
-    if refused is none {
-      if payment.value() < price { @stage is :bargaining(_, some(_)) }
-    } else {
-      @stage == if payment.value() < price - 1 { :flown_off(id) } else { :traded(id) }
-    }
-  }
-
-  // The youngsters eat a peanut each, or else one piece of cheese between them.
-  claim if move == :feed and old @stage is :begging(count) and (old self).allows(move) {
-    peanuts = old @goods.pantry.peanuts - @goods.pantry.peanuts
-    cheese = old @goods.pantry.cheese - @goods.pantry.cheese
-    (peanuts == count and cheese == 0) or (peanuts == 0 and cheese == 1)
-  }
-
-  // However things stand, each morning brings a peanut for each of her three errands.
-  claim if @day != old @day { @goods.pantry.peanuts >= old @goods.pantry.peanuts + 3 }
+  // ---- Thefts ----
 
   // A theft is counted just when a neighbor's thing leaves its spot.
   claim if @stage is :flying_back(id) and old @goods.places[id] == :home {
@@ -433,37 +477,12 @@ pub fn Game.play(edit self, move: Move) {
     @thefts == old @thefts
   }
 
-  // An errand starts only when you carry on or sleep.
-  claim if @stage is :flying_out(_) and @stage != old @stage { (old self).frees_her(move) }
-
-  // She then sets off just if she has something to fetch, and one of the day's three errands left.
-  // A hungry brood has cost her the first.
-  claim if (old self).frees_her(move) {
-    spent = if old @stage is :night(is_brood_hungry) {
-      Int(is_brood_hungry)
-    } else {
-      old @errands_today
-    }
-
-    if spent < 3 and has_something_to_fetch(self, @day) {
-      @stage is :flying_out(_) and @errands_today == spent + 1
-    } else {
-      @stage is :begging(_) | :night(_)
-    }
-  } else {
-    @errands_today == old @errands_today
-  }
-
-  // Only a night's sleep brings the next day.
-  claim @day == old @day + Int(move == :sleep and (old self).frees_her(move))
-
-  // She picks up the trinket that she flew for, and lands with it. No other move diverts her.
-  claim if not (old self).is_won() {
-    match old @stage {
-      :flying_out(id) => @stage == if move == :pick_up { :flying_back(id) } else { old @stage }
-      :flying_back(id) => @stage == if move == :land { :bargaining(id, none) } else { old @stage }
-      else => true
-    }
+  // Each adds one to the count that the price of its owner's favors is made from. Nothing else
+  // does.
+  claim every id, trinket in @goods.trinkets {
+    is_taken = old @goods.places[id] == :home and @goods.places[id] != :home
+    trinket.kind.owner is none
+      or times_stolen(self, id) == times_stolen(old self, id) + Int(is_taken)
   }
 
   if not @allows(move) { return }
