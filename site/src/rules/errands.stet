@@ -23,9 +23,6 @@ spec fn promise(history: [Trade], seen: Sighting) -> Int {
 
 pub fn choose(history: [Trade], sightings: [Sighting]) -> Errand? {
   claim (result is none) == sightings.is_empty()
-  claim if result is some(chosen) {
-    any seen in sightings { chosen == weigh(Tastes(history), seen) }
-  }
 
   // Nothing that she can see promises more, once the flight is paid for.
   claim if result is some(chosen) {

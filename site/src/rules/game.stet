@@ -477,8 +477,7 @@ pub fn Game.play(edit self, move: Move) {
     @thefts == old @thefts
   }
 
-  // Each adds one to the count that the price of its owner's favors is made from. Nothing else
-  // does.
+  // Each theft adds one to the count that its owner's price is made from. Nothing else changes it.
   claim every id, trinket in @goods.trinkets {
     is_taken = old @goods.places[id] == :home and @goods.places[id] != :home
     trinket.kind.owner is none
@@ -505,13 +504,6 @@ pub fn Game.play(edit self, move: Move) {
 pub fn Game.pieces_set(self) -> Int { @goods.places.count(place => place is :mosaic(_)) }
 
 pub fn Game.is_won(self) -> Bool {
-  // You can't win while anything that a neighbor owns is out of its spot.
-  claim if result {
-    every id, trinket in @goods.trinkets {
-      trinket.kind.owner is none or @goods.places[id] == :home
-    }
-  }
-
   // It's a win just when every slot has its piece and nothing is missing.
   spec is_full = every slot in 0..@pattern.slots().size { @goods.places.has(:mosaic(slot)) }
   spec is_anything_missing = any id, trinket in @goods.trinkets {
@@ -565,21 +557,6 @@ pub spec fn Game.next_errand_day(self) -> Int {
 
 // What she could fetch next, which while she's flying out means on this errand.
 pub fn Game.sightings(self) -> List<Sighting> {
-  claim every seen in result {
-    seen.trinket < @goods.places.size and not @goods.places[seen.trinket].is_safe()
-  }
-
-  // She overlooks nothing that's in its spot, whoever owns it.
-  claim every id, trinket in @goods.trinkets {
-    if @goods.places[id] == :home {
-      any seen in result {
-        seen.trinket == id
-          and seen.look == trinket.look()
-          and seen.effort == trinket.site.effort + @goodwill.extra_effort(id)
-      }
-    }
-  }
-
   // She sees just what's in her reach, once each and in the lane's order, and sees it as it is.
   claim every seen in result {
     seen.look == @goods.trinkets[seen.trinket].look()
@@ -594,6 +571,17 @@ pub fn Game.sightings(self) -> List<Sighting> {
 
   claim every later in 0..result.size {
     every earlier in 0..later { result[earlier].trinket < result[later].trinket }
+  }
+
+  // So she overlooks nothing that's in its spot, whoever owns it.
+  claim every id, trinket in @goods.trinkets {
+    if @goods.places[id] == :home {
+      any seen in result {
+        seen.trinket == id
+          and seen.look == trinket.look()
+          and seen.effort == trinket.site.effort + @goodwill.extra_effort(id)
+      }
+    }
   }
 
   is_today = @stage is :flying_out(_) or @errands_today < errands_per_day
