@@ -1,11 +1,30 @@
 // The page from start to finish. README.md says where its other tests are.
 import test_tabs { BrowserTab, css, open_tab, wait }
-import ./helpers { body, heading, saved_game, serve }
+import ./helpers { await_visit, body, heading, pantry, saved_game, serve }
 import ./rules/game { Move }
 import ./rules/players
 import ./rules/sample_games { first_game }
 
 with test_tabs
+
+test "the first trade goes as README.md shows it" {
+  tab = open_tab("/")
+  expect pantry(tab) == ["worth 1 · 6 left", "worth 3 · 1 left"]
+  serve(tab, 3)
+  expect tab.texts(css(".lesson li:first-child :is(small, .figures)")) == ["blue", "2.00 → 2.50"]
+  expect tab.texts(css(".plan :is(small, strong)"))
+    == ["If she accepts, she’ll go after", "a blue toy block"]
+  expect tab.count(css(".route")) == 1
+
+  tab.click("Offer 3")
+  expect heading(tab) == "It’s a deal" and pantry(tab)[0] == "worth 1 · 3 left"
+  tab.click("Set it in the mosaic")
+  expect tab.texts(css(".progress")) == ["1 of 12 pieces"]
+  await_visit(tab)
+  expect heading(tab) == "A blue toy block"
+  expect body(tab)
+    .ends_with("You taught her to prize blue things when you paid 3 for the blue tile.")
+}
 
 fn make_move(tab: BrowserTab, move: Move) {
   match move {
